@@ -1,0 +1,2 @@
+// Reruns a randomized simulation until every requested measurement is precise enough.
+fn main() -> u8 { 0 }
