@@ -1,0 +1,90 @@
+// The plan says which measurements a study wants, and how precisely:
+//
+//     min-runs 20
+//     A1  125  0.05  # seat, band and tolerance
+//     A1  250  2%
+import ./estimate { Amount, Tolerance }
+import ./student { Confidence, Percent }
+
+// It takes two runs to have an interval at all.
+pub type MinRuns = Int where it >= 2
+
+pub data Target { seat: Text, band: Text, tolerance: Tolerance }
+
+pub fn Target.name(self) -> Text { name_of(@seat, @band) }
+
+pub fn name_of(seat: Str, band: Str) -> Text { "{seat} {band}" }
+
+pub data Plan {
+  // These are sorted by name, so that rearranging the file doesn't change what a saved run means.
+  targets: Targets,
+  min_runs: MinRuns,
+  confidence: Confidence,
+  first_seed: u32,
+}
+
+pub type Targets = List<Target> where it.size > 0
+
+pub table Problem | message: Str {
+  unknown_line    | "expected SEAT BAND TOLERANCE, or min-runs, confidence or first-seed and its value"
+  bad_tolerance   | "a tolerance has to be above 0, as in 0.05 or 2%"
+  bad_min_runs    | "min-runs has to be a whole number, and at least 2"
+  bad_confidence  | "confidence has to be from 50% to 99.9999%"
+  bad_first_seed  | "first-seed has to be a whole number from 0 to 4294967295"
+  repeated        | "an earlier line already gives this"
+}
+
+pub type InvalidPlan = line(Int, Problem) | no_targets
+
+type Draft {
+  targets: List<Target> = [],
+  min_runs: MinRuns = 10,
+  percent: Percent = 95.0,
+  first_seed: u32 = 1,
+  given: Set<Text> = Set(),
+}
+
+pub fn parse(text: Str) -> Plan {
+  var draft = Draft {}
+  for index, line in text.trim_prefix("\u{feff}").lines() {
+    words = line.cut('#').0.words().list()
+    if words.is_empty() { continue }
+    draft.read(words) catch problem { fail InvalidPlan.line(index + 1, problem) }
+  }
+
+  targets = draft.targets.sorted_by(target => target.name())
+  if targets.is_empty() { fail InvalidPlan.no_targets }
+  Plan {
+    targets,
+    min_runs: draft.min_runs,
+    confidence: Confidence(draft.percent),
+    first_seed: draft.first_seed,
+  }
+}
+
+fn Draft.read(edit self, words: [Str]) {
+  match words {
+    ["min-runs", word] => @min_runs = parse_min_runs(word) else fail Problem.bad_min_runs
+    ["confidence", word] => @percent = parse_confidence(word) else fail Problem.bad_confidence
+    ["first-seed", word] => @first_seed = parse_seed(word) else fail Problem.bad_first_seed
+    [seat, band, word] => {
+      tolerance = parse_tolerance(word) else fail Problem.bad_tolerance
+      @targets.push(Target { seat, band, tolerance })
+    }
+    else => fail Problem.unknown_line
+  }
+
+  subject = words[..words.size - 1].join(" ")
+  if not @given.add(subject) { fail Problem.repeated }
+}
+
+fn parse_min_runs(word: Str) -> MinRuns? { MinRuns.of(try word.to_int()) }
+
+fn parse_confidence(word: Str) -> Percent? { Percent.of(try word.trim_suffix("%").to_float()) }
+
+fn parse_seed(word: Str) -> u32? { u32.of(try word.to_int()) }
+
+fn parse_tolerance(word: Str) -> Tolerance? {
+  amount = try Amount.of(try word.trim_suffix("%").to_float())
+  if word.ends_with("%") { :percent_of_mean(amount) } else { :absolute(amount) }
+}

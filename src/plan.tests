@@ -1,0 +1,37 @@
+test "a plan with every kind of line" {
+  plan = parse(
+    "\u{feff}# The stalls\r\nmin-runs 20\nconfidence 99%\nfirst-seed 0\n\nB2 1k 2% # far\n A1\t125 0.05"
+  )
+  expect plan.targets == [
+    Target { seat: "A1", band: "125", tolerance: :absolute(0.05) },
+    Target { seat: "B2", band: "1k", tolerance: :percent_of_mean(2.0) },
+  ]
+  expect plan.min_runs == 20 and plan.confidence.percent == 99.0 and plan.first_seed == 0
+}
+
+test "the defaults" {
+  plan = parse("A1 125 1")
+  expect plan.min_runs == 10 and plan.confidence.percent == 95.0 and plan.first_seed == 1
+}
+
+test "a plan has to ask for something" { expect parse("min-runs 5\n# A1 125 1") fails :no_targets }
+
+test "a tolerance has to be a positive number" {
+  word = each("0", "-1", "0%", "%", "2%%", "nan", "inf", "1e999", "0,05", "50ms")
+  expect parse("\nA1 125 {word}") fails :line(2, :bad_tolerance)
+}
+
+test "a setting has to be in its range" {
+  expect parse("min-runs {each("1", "2.5")}") fails :line(1, :bad_min_runs)
+  expect parse("confidence {each("0.95", "100%", "nan")}") fails :line(1, :bad_confidence)
+  expect parse("first-seed {each("-1", "4294967296")}") fails :line(1, :bad_first_seed)
+}
+
+test "nothing is given twice" {
+  expect parse("A1 125 1\nA1  125 2") fails :line(2, :repeated)
+  expect parse("min-runs 5\nmin-runs 6") fails :line(2, :repeated)
+}
+
+test "a line that isn't understood is refused" {
+  expect parse(each("A1", "A1 125", "minruns 5", "A1 125 1 s")) fails :line(1, :unknown_line)
+}
