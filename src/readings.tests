@@ -1,0 +1,43 @@
+const targets = plan.parse("A1 125 1\nA1 250 1").targets
+
+fn outcome_from(output: [u8]) -> Outcome {
+  var readings = Readings(targets)
+  readings.add(output)
+  readings.finish()
+}
+
+test "measurements come in any order, among other lines" {
+  expect outcome_from("A1 125 1.5\nA1 250 2\n") == :measured([1.5, 2.0])
+  expect outcome_from("A1 250 -2e-1\r\n  A1\t125  +1.5") == :measured([1.5, -0.2])
+  expect outcome_from("tracing\n50%\rA1 125 1\nB1 125 x\nA1 250 2") == :measured([1.0, 2.0])
+}
+
+test "each measurement has to come exactly once" {
+  expect outcome_from("") == :failed(:missing("A1 125", 2))
+  expect outcome_from("A1 125 1\nA1 2500 2\na1 250 2") == :failed(:missing("A1 250", 1))
+  expect outcome_from("A1 125 1\nA1 250 2\nA1 125 1") == :failed(:repeated("A1 125"))
+}
+
+test "a value has to be one finite number" {
+  value = each("", "nan", "-nan", "inf", "1e999", "1.7e308", "1,5", "1 500", "1.5s", "n/a")
+  expect outcome_from("A1 125 1\nA1 250 {value}\n") == :failed(:not_a_number("A1 250"))
+}
+
+test "chatter needn't be text" {
+  expect outcome_from(concat([[0xff, 0, '\n'], "A1 125 1\nA1 250 2"])) == :measured([1.0, 2.0])
+}
+
+test "it doesn't matter where the output is cut into pieces" {
+  output = "A1 125 1.25\r\nA1 250 22\n"
+  at = each(0..=output.size)
+  var readings = Readings(targets)
+  readings.add(output[..at])
+  readings.add(output[at..])
+  expect readings.finish() == :measured([1.25, 22.0])
+}
+
+test "no part of an overlong line is read" {
+  padding = " ".repeat(longest_line)
+  expect outcome_from("A1 250 2{padding}5\nA1 125 1") == :failed(:missing("A1 250", 1))
+  expect outcome_from("x{padding}A1 250 2\nA1 125 1") == :failed(:missing("A1 250", 1))
+}
