@@ -1,0 +1,108 @@
+// A study is a plan and the runs that have finished. It decides which runs count, and whether they
+// are enough.
+//
+// Runs count in the order of their seeds, whichever finishes first. Otherwise a study that stopped
+// while slow runs were still going would be made up of quick ones.
+import ./estimate { Estimate, Value }
+import ./outcome { Failure, Outcome }
+import ./plan { Plan }
+
+pub data Run { seed: Int, took_ms: Size, outcome: Outcome }
+
+pub type Study {
+  pub readonly plan: Plan,
+  // One for each of the plan's targets.
+  pub readonly estimates: List<Estimate>,
+  // The seeds whose values are in the estimates.
+  pub readonly counted: List<Int> = [],
+  pub readonly failures: Map<Int, Failure> = Map(),
+  // The runs that succeeded while an earlier seed was unfinished.
+  pub readonly waiting: Map<Int, List<Value>> = Map(),
+  pub readonly first_unfinished: Int,
+  // The time that the finished runs took, added up.
+  pub readonly seconds_spent: F64 = 0.0,
+}
+  claim @estimates.size == @plan.targets.size
+  claim every _, values in @waiting { values.size == @plan.targets.size }
+
+  // No seed is counted twice, and each mean has one value for each counted seed.
+  claim every i in 0..@counted.size {
+    every j in 0..i { @counted[j] < @counted[i] }
+  }
+  claim every estimate in @estimates { estimate.count == @counted.size }
+
+  // A failed run is never counted, now or later.
+  claim every seed in @counted { not @failures.has(seed) }
+  claim every seed, _ in @waiting { not @failures.has(seed) }
+
+  // No run counts ahead of an earlier one that's unfinished.
+  claim every seed in @counted { seed < @first_unfinished }
+  claim every seed in Int(@plan.first_seed)..@first_unfinished {
+    @counted.has(seed) or @failures.has(seed)
+  }
+
+pub fn Study.new(take plan: Plan) -> Study {
+  estimates = List.filled(plan.targets.size, Estimate())
+  first_unfinished = Int(plan.first_seed)
+  Study { plan, estimates, first_unfinished }
+}
+
+pub fn Study.finished_count(self) -> Int { @counted.size + @failures.size + @waiting.size }
+
+// Whether the study has yet to get a run with this seed.
+pub fn Study.is_fresh(self, seed: Int) -> Bool {
+  seed >= @first_unfinished and not @failures.has(seed) and not @waiting.has(seed)
+}
+
+// A run has to have a fresh seed, and either all of the measurements or a failure.
+pub fn Study.accepts(self, run: Run) -> Bool {
+  if run.outcome is :measured(values) and values.size != @plan.targets.size { return false }
+  @is_fresh(run.seed)
+}
+
+pub fn Study.record(edit self, run: Run) {
+  require @accepts(run)
+
+  @seconds_spent += F64(run.took_ms) / 1000.0
+  match run.outcome {
+    :measured(values) => @waiting[run.seed] = values
+    :failed(failure) => @failures[run.seed] = failure
+  }
+
+  while @advance() {}
+}
+
+// Moves past the first unfinished seed, and returns true, if its run has now finished.
+fn Study.advance(edit self) -> Bool {
+  seed = @first_unfinished
+  if @waiting.swap_remove(seed) is some(values) {
+    add_to_each(edit @estimates, values)
+    @counted.push(seed)
+  } else if not @failures.has(seed) {
+    return false
+  }
+
+  @first_unfinished += 1
+  true
+}
+
+fn add_to_each(edit estimates: [Estimate], values: [Value]) {
+  require estimates.size == values.size
+
+  for index, value in values { estimates[index].add(value) }
+}
+
+pub fn Study.is_met(self, index: Size) -> Bool {
+  require index < @estimates.size
+
+  @estimates[index].meets(@plan.targets[index].tolerance, @plan.confidence)
+}
+
+pub fn Study.is_precise(self) -> Bool {
+  if @counted.size < @plan.min_runs { return false }
+  for index in 0..@estimates.size {
+    if not @is_met(index) { return false }
+  }
+
+  true
+}
