@@ -63,6 +63,24 @@ pub fn Study.accepts(self, run: Run) -> Bool {
 pub fn Study.record(edit self, run: Run) {
   require @accepts(run)
 
+  // The run uses up its own seed for good, and no other.
+  claim every seed: Int {
+    @is_fresh(seed) == ((old self).is_fresh(seed) and seed != run.seed)
+  }
+
+  // The run is listed as failed just if it failed, and the rest of the list stays as it was.
+  claim match run.outcome {
+    :measured(_) => not @failures.has(run.seed)
+    :failed(failure) => @failures.get(run.seed) == failure
+  }
+
+  claim every seed: Int {
+    seed == run.seed or @failures.get(seed) == (old @failures).get(seed)
+  }
+
+  // No run is left waiting once its turn has come.
+  claim @is_fresh(@first_unfinished)
+
   @seconds_spent += F64(run.took_ms) / 1000.0
   match run.outcome {
     :measured(values) => @waiting[run.seed] = values
@@ -99,6 +117,19 @@ pub fn Study.is_met(self, index: Size) -> Bool {
 }
 
 pub fn Study.is_precise(self) -> Bool {
+  claim result
+    == (@counted.size >= @plan.min_runs and every index, estimate in @estimates {
+      estimate.margin(@plan.confidence) is some(margin) and match @plan.targets[index].tolerance {
+        :absolute(amount) => margin <= amount
+        :percent_of_mean(percent) => margin <= estimate.mean.abs() * (percent / 100.0)
+      }
+    })
+
+  // No precise answer has a mean that rests on too few values.
+  claim if result {
+    every estimate in @estimates { estimate.count >= 2 and estimate.count >= @plan.min_runs }
+  }
+
   if @counted.size < @plan.min_runs { return false }
   for index in 0..@estimates.size {
     if not @is_met(index) { return false }
