@@ -1,5 +1,9 @@
 // What came of one run of the simulator.
+import json { Json }
 import ./estimate { Value }
+
+pub data Run { seed: Int, took_ms: Size, outcome: Outcome }
+pub Run is Json { is_saved = true }
 
 // A run that succeeded has a value for each of the plan's targets, in their order.
 pub type Outcome = measured(List<Value>) | failed(Failure)

@@ -4,10 +4,8 @@
 // Runs count in the order of their seeds, whichever finishes first. Otherwise a study that stopped
 // while slow runs were still going would be made up of quick ones.
 import ./estimate { Estimate, Value }
-import ./outcome { Failure, Outcome }
+import ./outcome { Failure, Run }
 import ./plan { Plan }
-
-pub data Run { seed: Int, took_ms: Size, outcome: Outcome }
 
 pub type Study {
   pub readonly plan: Plan,

@@ -1,0 +1,107 @@
+// The journal is the file that lets a study resume. Its first line says what the study is of, and
+// each later line is one finished run. A line is a checksum, a space and JSON.
+//
+// The means aren't saved. They are worked out again from the runs, so the two can't disagree.
+import crc
+import io
+import json { Json }
+import ./outcome { Run }
+import ./plan { Plan }
+import ./study { Study }
+
+// What has to stay the same for old and new runs to belong together.
+data Header { command: List<Text>, first_seed: u32, measurements: List<Text> }
+Header is Json { is_saved = true }
+
+pub type Unusable =
+  | not_a_journal
+  | in_use
+  | other_command(List<Text>)
+  | other_first_seed(u32)
+  | other_measurements
+  | damaged(line: Int)
+  | unexpected_run(line: Int, seed: Int)
+
+// A study that's open for more runs. No other process can add to it until this is dropped.
+pub type Journal { pub readonly study: Study, log: io.Appender }
+
+// Resumes the study at `path`, or begins one if there's no such file.
+pub fn open(path: Path, plan: Plan, command: [Text]) -> Journal {
+  if not io.exists(path) {
+    header = Header { command, first_seed: plan.first_seed, measurements: names_in(plan) }
+    io.save_new(path, line_for(json.encode(header))) catch io.Error { reason: :exists, .. } {}
+  }
+
+  var log = io.open_appender(path, wait: 0s) catch io.Error { reason: :busy, .. } {
+    fail Unusable.in_use
+  }
+
+  Contents { header, study, end } = replay(log.file, plan)
+  if header.command != command { fail Unusable.other_command(header.command) }
+  if end < log.size {
+    Log.line("the journal's last run wasn't saved whole, so it will be run again")
+  }
+
+  log.cut_to(end)
+  Journal { study, log }
+}
+
+// Reads the study as it stands, even while another process is adding to it.
+pub fn read(path: Path, plan: Plan) -> Study { replay(io.open(path), plan).study }
+
+pub fn Journal.record(edit self, run: Run) {
+  require @study.accepts(run)
+
+  // A run is on the disk before it counts.
+  claim before Study.record(_, _) { io.Appender.sync returned _ }
+
+  @log.add(line_for(json.encode(run)))
+  @log.sync()
+  @study.record(run)
+}
+
+fn names_in(plan: Plan) -> List<Text> { plan.targets.map(target => target.name()) }
+
+// `end` is where the last whole line ends.
+data Contents { header: Header, study: Study, end: Size }
+
+fn replay(file: io.File, plan: Plan) -> Contents {
+  var reader = file.reader()
+  :whole(first_line) = next_line(edit reader) else fail Unusable.not_a_journal
+  header = json.decode_saved<Header>(first_line) catch _ { fail Unusable.not_a_journal }
+  if header.measurements != names_in(plan) { fail Unusable.other_measurements }
+  if header.first_seed != plan.first_seed { fail Unusable.other_first_seed(header.first_seed) }
+
+  var study = Study(plan), end = reader.position(), line_number = 2
+  while next_line(edit reader) is :whole(line) {
+    run = json.decode_saved<Run>(line) catch _ { fail Unusable.damaged(line_number) }
+    if not study.accepts(run) { fail Unusable.unexpected_run(line_number, run.seed) }
+    study.record(run)
+    end = reader.position()
+    line_number += 1
+  }
+
+  // Each line is synced before the next is written, so a crash can only have torn the last one.
+  // A whole line beyond a broken one means other damage, and cutting there would lose runs.
+  loop {
+    match next_line(edit reader) {
+      :whole(_) => fail Unusable.damaged(line_number)
+      :broken => {}
+      :end => return Contents { header, study, end }
+    }
+  }
+}
+
+type Line = whole(List<u8>) | broken | end
+
+fn next_line(edit reader: io.Reader) -> Line {
+  start = reader.position()
+  line = reader.read_until('\n') else return :end
+  has_newline = reader.position() - start > line.size
+  (sum, some(body)) = line.cut(' ') else return :broken
+  if has_newline and sum == checksum(body).bytes { :whole(body) } else { :broken }
+}
+
+fn line_for(body: Str) -> Text { "{checksum(body)} {body}\n" }
+
+fn checksum(body: [u8]) -> Text { Int(crc.crc32(0, body)).hex(8) }

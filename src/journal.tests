@@ -1,0 +1,87 @@
+import system { FakeDisk, FakeLog }
+
+with Fs, Disk, FileInfo, FileControl = FakeDisk.new(), Log = FakeLog.new()
+
+const two_bands = plan.parse("A1 125 1\nA1 250 1")
+const command: List<Text> = ["sim", "--seed"]
+
+fn measured(seed: Int) -> Run {
+  Run { seed, took_ms: 5, outcome: :measured([0.1, F64(seed) / 3.0]) }
+}
+
+fn save_runs(seeds: [Int]) {
+  var journal = open("j", two_bands, command)
+  for seed in seeds { journal.record(measured(seed)) }
+}
+
+fn saved_lines() -> List<Text> { io.read_text("j").lines().map(line => "{line}\n") }
+
+test "a study comes back exactly as it was" {
+  var journal = open("j", two_bands, command)
+  for seed in [4, 1] { journal.record(measured(seed)) }
+  journal.record(Run { seed: 2, took_ms: 7, outcome: :failed(:missing("A1 250", 1)) })
+  expect read("j", two_bands) == journal.study
+  expect journal.study.counted == [1] and journal.study.waiting.has(4)
+}
+
+test "the plan may be rearranged, and its precision changed" {
+  save_runs([1, 2])
+  study = read("j", plan.parse("confidence 99\nA1 250 5%\nA1 125 3"))
+  expect study.estimates == read("j", two_bands).estimates
+}
+
+test "the runs of different studies are never mixed" {
+  save_runs([1])
+  expect open("j", two_bands, ["sim"]) fails Unusable.other_command(_)
+  expect open("j", plan.parse("A1 125 1\nA1 500 1"), command) fails Unusable.other_measurements
+  expect open("j", Plan { ..two_bands, first_seed: 2 }, command) fails Unusable.other_first_seed(1)
+}
+
+test "only one process adds to a journal" {
+  first = open("j", two_bands, command)
+  expect open("j", two_bands, command) fails Unusable.in_use
+  expect first.study.counted.is_empty()
+}
+
+test "some other file is left alone" {
+  text = each("", "my thesis\n", line_for("[1]"))
+  io.save("j", text)
+  expect open("j", two_bands, command) fails Unusable.not_a_journal
+  expect io.read_text("j") == text
+}
+
+test "a last line that was cut short anywhere is dropped, and its seed is used again" {
+  save_runs([1, 2])
+  whole = io.read("j")
+  io.save("j", whole[..whole.size - each(1..=saved_lines()[2].size)])
+  expect read("j", two_bands).counted == [1]
+  save_runs([2])
+  expect io.read("j") == whole
+}
+
+test "damage before the last line is refused, until that line is deleted" {
+  save_runs([1, 2, 3])
+  var lines = saved_lines()
+  lines[2] = lines[2].replace("0.1", "0.7")
+  io.save("j", lines.join(""))
+  expect open("j", two_bands, command) fails Unusable.damaged(3)
+  expect saved_lines() == lines
+
+  lines.remove(2)
+  io.save("j", lines.join(""))
+  save_runs([2])
+  expect read("j", two_bands).counted == [1, 2, 3]
+}
+
+test "a run that's in the file twice is refused" {
+  save_runs([1, 2])
+  io.append_lines("j", saved_lines()[1])
+  expect read("j", two_bands) fails Unusable.unexpected_run(4, 1)
+}
+
+test "a run that can't be saved doesn't count" {
+  var journal = open("j", two_bands, command)
+  Fs.free_bytes = 0
+  expect journal.record(measured(1)) fails io.Error { reason: :full, .. }
+  expect journal.study.counted.is_empty()
+}
