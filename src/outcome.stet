@@ -12,3 +12,9 @@ pub type Failure =
   | missing(first_name: Text, count: Int)
   | not_a_number(name: Text)
   | repeated(name: Text)
+  | timed_out
+  // `last_words` is the last line of the run's standard error, which usually says what went wrong.
+  | exited(code: Int, last_words: Text)
+  | killed(signal: Int)
+  | left_processes
+  | needed_terminal

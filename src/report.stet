@@ -85,6 +85,12 @@ pub fn reason(failure: Failure) -> Text {
     :missing(name, count) => "no value for {name} and {count - 1} more"
     :not_a_number(name) => "the value for {name} isn't a usable number"
     :repeated(name) => "more than one value for {name}"
+    :timed_out => "ran out of time"
+    :exited(code, "") => "exit code {code}"
+    :exited(code, last_words) => "exit code {code} ({last_words})"
+    :killed(signal) => "killed by signal {signal}"
+    :left_processes => "left a process running, so its output may be incomplete"
+    :needed_terminal => "tried to use the terminal"
   })
 }
 
