@@ -1,2 +1,135 @@
-// Reruns a randomized simulation until every requested measurement is precise enough.
-fn main() -> u8 { 0 }
+// The command line, and the messages and exit codes that go with it.
+import cli
+import io
+import shlex
+import system
+import ./journal { Unusable }
+import ./plan { InvalidPlan, Plan }
+import ./report
+import ./runner { Budget, Positive }
+import ./simulator { CannotRun, Setup }
+import ./study { Study }
+
+// Reruns a simulator with fresh seeds until every measurement in a plan is precise enough.
+type Action =
+  | run(RunOptions)        // begin a study, or resume it
+  | report(ReportOptions)  // print a study as it stands, and run nothing
+
+data RunOptions {
+  plan: cli.File,             // the measurements and their tolerances
+  journal: cli.File,          // where the runs are saved
+  timeout: TimeLimit = 10m,   // the time limit for each run
+  max_runs: Positive = 1000,  // the budget of runs for the whole study
+  jobs: Positive = 1,         // how many runs to do at once
+  program: cli.Setting,       // the simulator
+  arguments: cli.Rest,        // its arguments, with {seed} where the seed goes
+}
+
+data ReportOptions {
+  plan: cli.File,     // the measurements and their tolerances
+  journal: cli.File,  // where the runs are saved
+}
+
+type TimeLimit = Duration where it > 0s, "has to be more than 0s"
+
+Action is cli.Cli
+RunOptions is cli.Cli { program as "SIMULATOR", arguments as "ARGUMENT" }
+ReportOptions is cli.Cli
+
+table Exit    | code: u8 {
+  precise     | 0
+  not_precise | 1
+  trouble     | 2
+}
+
+data Trouble { message: Text }
+
+fn main() -> u8 {
+  action = cli.read<Action>("precise") catch e { return cli.report(e) }
+  match action {
+    :run(options) => run_study(options)
+    :report(options) => report_study(options)
+  } catch trouble {
+    io.report(Exit.trouble.code, "precise: {system.unquoted_line(trouble.message)}")
+  }
+}
+
+fn run_study(options: RunOptions) -> u8 fails Trouble {
+  setup = Setup {
+    program: options.program.setting(),
+    arguments: options.arguments.texts(),
+    timeout: options.timeout,
+  }
+
+  // Without a seed every run might be the same, which would look perfectly precise.
+  if not setup.arguments.any(argument => argument.contains(simulator.seed_mark)) {
+    fail Trouble {
+      message: "put {simulator.seed_mark} in the simulator's arguments, where the seed goes",
+    }
+  }
+
+  plan = read_plan(options.plan.path())
+  budget = Budget { jobs: options.jobs, max_runs: options.max_runs }
+  {
+    // This comes first, so that a mistyped name doesn't begin a study that's tied to it.
+    setup.check_exists()
+    var journal = journal.open(options.journal.path(), plan, setup.words())
+    runner.run(edit journal, setup, budget)
+    print_report(journal.study)
+  } catch e {
+    fail match e {
+      CannotRun(cannot) => Trouble {
+        message: "can't run {options.program.text()}: {cannot.reason}",
+      }
+      Unusable(why) => journal_trouble(options.journal.text(), why)
+      io.Error(error) => file_trouble(error)
+    }
+  }
+}
+
+fn report_study(options: ReportOptions) -> u8 fails Trouble {
+  plan = read_plan(options.plan.path())
+  print_report(journal.read(options.journal.path(), plan)) catch e {
+    fail match e {
+      Unusable(why) => journal_trouble(options.journal.text(), why)
+      io.Error(error) => file_trouble(error)
+    }
+  }
+}
+
+fn print_report(study: Study) -> u8 {
+  claim if succeeds { (result == 0) == study.is_precise() }
+
+  io.write_stdout(report.full(study))
+  if study.is_precise() { Exit.precise.code } else { Exit.not_precise.code }
+}
+
+fn read_plan(path: Path) -> Plan fails Trouble {
+  text = io.read_text(path) catch e { fail file_trouble(e) }
+  plan.parse(text) catch e {
+    fail Trouble {
+      message: match e {
+        :line(number, problem) => "line {number} of the plan: {problem.message}"
+        :no_targets => "the plan has no measurements"
+      },
+    }
+  }
+}
+
+fn file_trouble(error: io.Error) -> Trouble { Trouble { message: "{error.unquoted()}" } }
+
+fn journal_trouble(name: Str, why: Unusable) -> Trouble {
+  start_over = "To begin a new study, name another journal"
+  problem = match why {
+    :not_a_journal => "this isn't a study's journal, so it was left alone"
+    :in_use => "another process is running this study"
+    :other_command(words) => "this study's command is {shlex.join(words)}. {start_over}"
+    :other_first_seed(seed) => "this study's first seed is {seed}. {start_over}"
+    :other_measurements => "this study has other measurements than the plan. {start_over}"
+    :damaged(line) => "line {line} is damaged. Delete it, and its seed will be run again"
+    :unexpected_run(line, seed) =>
+      "line {line} repeats seed {seed} or is from another study. Delete that line"
+  }
+
+  Trouble { message: "{name}: {problem}" }
+}

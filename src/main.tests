@@ -1,0 +1,145 @@
+// These tests run the real main on a simulated machine, with a scripted simulator.
+import exec { Script }
+import server/scenarios { CommandResult, read_file, run_command, write_file }
+
+with scenarios
+
+const plan_text = "min-runs 4\nA1 125 0.5\nA1 250 0.5\n"
+const last_scripted_seed = 20
+
+// A1 125 is 0 for even seeds and 1 for odd ones, so its margin first gets below 0.5 at seven runs.
+fn output_for(seed: Int) -> Text { "A1 125 {seed % 2}\nA1 250 {2.0 + F64(seed) / 100.0}\n" }
+
+fn script_seed(seed: Int, script: Script) { Exec.register("sim", script, ["{seed}"]) }
+
+fn slow_seed(seed: Int, time: Duration) {
+  script_seed(seed, Script { steps: [:sleep(time), :stdout(output_for(seed))] })
+}
+
+fn with_simulator(scene: fn()) {
+  scenarios.run(main, autostart: false, files: [("plan", plan_text)], () => {
+    Exec.only_scripts = true
+    Exec.register("sim", Script { code: 99, steps: [:stderr("this seed has no script")] })
+    for seed in 1..=last_scripted_seed { slow_seed(seed, 10s) }
+    scene()
+  })
+}
+
+fn run_line(options: Str) -> Text {
+  "run --plan plan --journal runs {options} sim --seed \{seed}"
+}
+
+fn run(options: Str = "") -> CommandResult { run_command(run_line(options)) }
+
+fn show() -> CommandResult { run_command("report --plan plan --journal runs") }
+
+fn seeds_started() -> Text { Exec.calls.map(words => words[2]).join(" ") }
+
+fn refusal(message: Str) -> CommandResult {
+  CommandResult { exit_code: 2, stderr: "precise: {message}\n" }
+}
+
+test "a study stops as soon as it's precise" {
+  with_simulator(() => {
+    result = run()
+    expect result.exit_code == 0 and seeds_started() == "1 2 3 4 5 6 7"
+    expect result.stdout == """
+      Seat  Band    Mean     +/-  Tolerance  Runs needed  Interval
+      A1    125    0.571   0.494        0.5            7  ok
+      A1    250   2.0400  0.0200        0.5            2  ok
+
+      Runs: 7 counted, 0 failed.
+      Most work: A1 125.
+      Precise: every interval is within its tolerance at 95% confidence.
+
+      """
+    expect show() == CommandResult { stdout: result.stdout }
+  })
+}
+
+test "a study stops at its budget, and a larger one resumes it with fresh seeds" {
+  with_simulator(() => {
+    for _ in 0..2 {
+      result = run("--max-runs 5")
+      expect result.exit_code == 1 and result.stdout.contains("Not precise: too wide")
+    }
+
+    expect seeds_started() == "1 2 3 4 5" and show().exit_code == 1
+    for _ in 0..2 { expect run().exit_code == 0 }
+    expect seeds_started() == "1 2 3 4 5 6 7"
+  })
+}
+
+test "a tighter tolerance carries on from the runs so far" {
+  with_simulator(() => {
+    _ = run()
+    write_file("plan", "A1 250 0.5\nA1 125 0.4")
+    expect run().stdout.contains("Runs: 10 counted") and Exec.calls.size == 10
+  })
+}
+
+test "failed runs add nothing, are listed, use up the budget and aren't repeated" {
+  with_simulator(() => {
+    script_seed(1, Script { steps: [:stdout("A1 125 1000\n")] })
+    script_seed(2, Script { code: 9, steps: [:stdout("A1 125 1000\nA1 250 1000\n")] })
+    slow_seed(3, 2m)
+    expect run("--timeout 1m --max-runs 4").stdout.contains("Runs: 1 counted, 3 failed.")
+
+    result = run()
+    expect result.exit_code == 0 and seeds_started() == "1 2 3 4 5 6 7 8 9 10"
+    expect result.stdout.contains("A1    125    0.429") and result.stdout.contains("""
+        seed 1: no value for A1 250
+        seed 2: exit code 9
+        seed 3: ran out of time
+      """)
+  })
+}
+
+test "with several jobs, quick runs can't end a study without a slow one" {
+  with_simulator(() => {
+    script_seed(2, Script { steps: [:sleep(5m), :stdout("A1 125 100\nA1 250 2\n")] })
+    result = run("--jobs 3 --max-runs 12")
+    expect result.exit_code == 1 and result.stdout.contains("Runs: 12 counted")
+  })
+}
+
+test "runs that are no longer needed are stopped, and aren't failures" {
+  with_simulator(() => {
+    for seed in 8..=last_scripted_seed { slow_seed(seed, 5m) }
+    expect run("--jobs 3").stdout.contains("Runs: 7 counted, 0 failed.")
+    expect seeds_started() == "1 2 3 4 5 6 7 8 9" and Exec.signals.has(:term)
+  })
+}
+
+test "a mistake is refused before a study begins" {
+  with_simulator(() => {
+    expect run_command("run --plan plan --journal runs sim --seed 1")
+      == refusal("put \{seed} in the simulator's arguments, where the seed goes")
+    expect run_command("run --plan plan --journal runs sin \{seed}")
+      == refusal("can't run sin: no such file or folder")
+    expect run(each("--jobs 0", "--max-runs 0", "--timeout 0s")).exit_code == 2
+    expect show() == refusal("runs: no such file or folder")
+
+    write_file("plan", "A1 125 1\nA1 250 none")
+    expect run() == refusal("line 2 of the plan: a tolerance has to be above 0, as in 0.05 or 2%")
+    expect read_file("runs") is none and Exec.calls.is_empty()
+  })
+}
+
+test "a study can't be resumed with another command" {
+  with_simulator(() => {
+    _ = run("--max-runs 1")
+    expect run_command("{run_line("")} --rays 9") == refusal(
+      "runs: this study's command is sim --seed '\{seed}'. To begin a new study, name another journal"
+    )
+  })
+}
+
+test "a simulator that stops starting ends the work, and costs no seed" {
+  with_simulator(() => {
+    script_seed(3, Script { runnable: false })
+    expect run().exit_code == 2
+    slow_seed(3, 10s)
+    expect run().stdout.contains("Runs: 7 counted, 0 failed.")
+  })
+}
