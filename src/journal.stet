@@ -43,6 +43,7 @@ pub fn open(path: Path, plan: Plan, command: [Text]) -> Journal {
   }
 
   log.cut_to(end)
+  log.sync()  // A kill may have come between the last line and its sync.
   Journal { study, log }
 }
 

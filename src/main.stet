@@ -2,6 +2,7 @@
 import cli
 import io
 import shlex
+import sockets
 import system
 import ./journal { Unusable }
 import ./plan { InvalidPlan, Plan }
@@ -20,6 +21,7 @@ data RunOptions {
   journal: cli.File,          // where the runs are saved
   timeout: TimeLimit = 10m,   // the time limit for each run
   max_runs: Positive = 1000,  // the budget of runs for the whole study
+  max_time: TimeLimit?,       // the budget of time, from now
   jobs: Positive = 1,         // how many runs to do at once
   program: cli.Setting,       // the simulator
   arguments: cli.Rest,        // its arguments, with {seed} where the seed goes
@@ -41,6 +43,9 @@ table Exit    | code: u8 {
   not_precise | 1
   trouble     | 2
 }
+
+// After a signal, there has to be time to stop the runs that are in progress.
+const time_to_stop = simulator.grace * 5
 
 data Trouble { message: Text }
 
@@ -69,13 +74,23 @@ fn run_study(options: RunOptions) -> u8 fails Trouble {
   }
 
   plan = read_plan(options.plan.path())
-  budget = Budget { jobs: options.jobs, max_runs: options.max_runs }
+  budget = Budget {
+    jobs: options.jobs,
+    max_runs: options.max_runs,
+    max_time: options.max_time else forever,
+  }
+
   {
     // This comes first, so that a mistyped name doesn't begin a study that's tied to it.
     setup.check_exists()
     var journal = journal.open(options.journal.path(), plan, setup.words())
-    runner.run(edit journal, setup, budget)
-    print_report(journal.study)
+    (_, received) = sockets.until_signal([:int, :term, :hup], time_to_stop, () => {
+      runner.run(edit journal, setup, budget)
+    })
+
+    exit_code = print_report(journal.study)
+    if received is some(signal) { Signals.exit_with_signal(signal) }
+    exit_code
   } catch e {
     fail match e {
       CannotRun(cannot) => Trouble {

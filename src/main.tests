@@ -1,6 +1,10 @@
 // These tests run the real main on a simulated machine, with a scripted simulator.
 import exec { Script }
-import server/scenarios { CommandResult, read_file, run_command, write_file }
+import tasks
+import unix { SignalKind }
+import server/scenarios {
+  CommandResult, current_failure, read_file, run_command, start_command, wait, write_file,
+}
 
 with scenarios
 
@@ -141,5 +145,81 @@ test "a simulator that stops starting ends the work, and costs no seed" {
     expect run().exit_code == 2
     slow_seed(3, 10s)
     expect run().stdout.contains("Runs: 7 counted, 0 failed.")
+  })
+}
+
+test "the time budget stops a run without failing it" {
+  with_simulator(() => {
+    result = run("--max-time 35s")
+    expect result.exit_code == 1 and result.stdout.contains("Runs: 3 counted, 0 failed.")
+    expect run().exit_code == 0 and seeds_started() == "1 2 3 4 4 5 6 7"
+  })
+}
+
+test "a signal prints the table so far, and the study resumes where it was" {
+  with_simulator(() => {
+    signal = each(SignalKind.int, :term, :hup)
+    process = start_command(run_line(""))
+    wait(35s)
+    process.signal(signal)
+    expect process.wait_for_exit(5s) == Int(signal.exit_code())
+    expect process.stdout().contains("Runs: 3 counted, 0 failed.")
+    expect run().exit_code == 0 and seeds_started() == "1 2 3 4 4 5 6 7"
+  })
+}
+
+test "a simulator that dies just before a shutdown reaches us isn't a failed run" {
+  with_simulator(() => {
+    script_seed(1, Script { code: 143, steps: [:sleep(10s)] })
+    process = start_command(run_line(""))
+    wait(10050ms)
+    process.signal(:term)
+    expect process.wait_for_exit(5s) == 143 and process.stdout().contains("0 failed")
+  })
+}
+
+test "a kill loses no finished run, even one that was waiting for an earlier seed" {
+  with_simulator(() => {
+    slow_seed(1, 1m)
+    process = start_command(run_line("--jobs 2"))
+    wait(25s)
+    process.signal(:kill)
+    expect show().stdout.contains("Runs: 0 counted, 0 failed, 2 waiting for seed 1.")
+    expect run().exit_code == 0 and seeds_started() == "1 2 3 4 1 4 5 6 7"
+  })
+}
+
+test "of several copies that begin a study at once, one runs it" {
+  with_simulator(() => {
+    results = simulate(only: [], () => tasks.map_index(3, _ => run()))
+    expect results.any(result => result.exit_code == 0)
+    expect results.all(result => {
+      result.exit_code == 0 or result == refusal("runs: another process is running this study")
+    })
+
+    expect seeds_started() == "1 2 3 4 5 6 7"
+  })
+}
+
+test "whatever crashes or fills the disk, a resumed study matches an undisturbed one" {
+  with_simulator(() => {
+    script_seed(2, Script { steps: [:stdout("A1 125 1000\n")] })
+    _ = simulate(() => run("--jobs 2 --max-runs 3"))
+    expect run("--max-runs 3").exit_code == 1
+    resumed = journal.read("runs", plan.parse(plan_text))
+
+    // Some faults strike just a simulator, whose run really has failed, so the undisturbed study
+    // gets a failure at the same seed. No fault of this program's own may cause one.
+    for seed, failure in resumed.failures {
+      if failure is :killed(9) | :exited(1, _) | :timed_out {
+        expect current_failure() is none
+        script_seed(seed, Script { code: 9 })
+      }
+    }
+
+    _ = run_command("run --plan plan --journal other --max-runs 3 sim --seed \{seed}")
+    undisturbed = journal.read("other", plan.parse(plan_text))
+    expect resumed.counted == undisturbed.counted and resumed.estimates == undisturbed.estimates
+    expect resumed.failures.keys().sorted() == undisturbed.failures.keys()
   })
 }

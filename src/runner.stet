@@ -1,12 +1,20 @@
 // The loop that keeps the simulator busy until the study is precise or the budget ends.
+import tasks
 import ./journal { Journal }
+import ./outcome { Run }
 import ./simulator { Setup, Simulator }
 
 pub type Positive = Int where it >= 1
 
 // `max_runs` is for the whole study, including failed runs and those from before a restart.
-pub data Budget { jobs: Positive, max_runs: Positive }
+// `max_time` starts again at each restart.
+pub data Budget { jobs: Positive, max_runs: Positive, max_time: Duration }
 
+// A shutdown or a batch system signals every process, and the simulator may die a moment before
+// this one hears of it. So a crash is believed only if no signal follows within this time.
+const signal_lag = 100ms
+
+// Also returns when the task is canceled. The runs that are then in progress leave no trace.
 pub fn run(edit journal: Journal, setup: Setup, budget: Budget) {
   var simulator = Simulator(setup)
   repeat(edit journal, edit simulator, budget) catch e {
@@ -18,19 +26,31 @@ pub fn run(edit journal: Journal, setup: Setup, budget: Budget) {
 }
 
 fn repeat(edit journal: Journal, edit simulator: Simulator, budget: Budget) {
+  deadline = Clock.monotonic() + budget.max_time
   first_seed = Int(journal.study.plan.first_seed)
   var next_seed = journal.study.first_unfinished
-  while not journal.study.is_precise() {
-    while simulator.running_count() < budget.jobs and next_seed - first_seed < budget.max_runs {
+  while not journal.study.is_precise()
+      and not tasks.is_canceled()
+      and Clock.monotonic() < deadline {
+    if simulator.running_count() < budget.jobs and next_seed - first_seed < budget.max_runs {
       if journal.study.is_fresh(next_seed) {
         simulator.start(next_seed, journal.study.plan.targets)
       }
 
       next_seed += 1
+      continue
     }
 
     if simulator.running_count() == 0 { return }
-    simulator.wait()
-    while simulator.next_finished() is some(run) { journal.record(run) }
+    tasks.limit_waits(deadline - Clock.monotonic(), () => simulator.wait())
+    while simulator.next_finished() is some(run) {
+      if may_have_been_interrupted(run) { return }
+      tasks.uncanceled(forever, () => journal.record(run))
+    }
   }
+}
+
+fn may_have_been_interrupted(run: Run) -> Bool {
+  if run.outcome is :failed(:killed(_) | :exited(_, _)) { _ = tasks.sleep(signal_lag) }
+  tasks.is_canceled()
 }
