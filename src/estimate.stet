@@ -18,6 +18,8 @@ pub fn Tolerance.allowed(self, mean: F64) -> F64 {
 pub type Estimate {
   pub readonly count: Int = 0,
   pub readonly mean: F64 = 0.0,
+  pub readonly lowest: F64 = F64.infinity(),
+  pub readonly highest: F64 = -F64.infinity(),
   // The root of the sum of the squared distances from the mean. The sum itself would round to 0
   // for tiny values, which would then look perfectly precise.
   scatter: F64 = 0.0,
@@ -29,6 +31,8 @@ pub fn Estimate.new() -> Estimate { Estimate {} }
 pub fn Estimate.add(edit self, value: Value) {
   earlier = F64(@count)
   @count += 1
+  @lowest = min(@lowest, value)
+  @highest = max(@highest, value)
   distance = value - @mean
   @mean += distance / F64(@count)
   @scatter = @scatter.hypot(distance * (earlier / F64(@count)).sqrt())

@@ -1,6 +1,7 @@
 // What the user is told about a study.
 import printf
 import unicode
+import ./bias
 import ./forecast
 import ./outcome { Failure }
 import ./study { Study }
@@ -8,11 +9,13 @@ import ./wording
 
 // The verdict comes last, where it's still on the screen after a long table.
 pub fn full(study: Study) -> Text {
+  claim if not study.failures.is_empty() { result.contains(bias.headline) }
+
   rows = hardest_first(study)
-  var sections = [table_of(study, rows)] + List<Text>()
-  if not study.failures.is_empty() { sections.push(failed_runs(study)) }
-  sections.push(conclusion(study, rows[0]))
-  sections.join("\n")
+  var text = table_of(study, rows) + "\n"
+  if not study.failures.is_empty() { text.add("{failed_runs(study)}\n{bias.warning(study)}\n") }
+  if bias.ignores_seed(study) { text.add("{bias.same_values_warning}\n\n") }
+  text + conclusion(study, rows[0])
 }
 
 // One of the plan's targets, by its position there.
@@ -29,8 +32,9 @@ fn hardest_first(study: Study) -> List<Row> {
 }
 
 fn table_of(study: Study, rows: [Row]) -> Text {
-  heading: List<Text> = ["Seat", "Band", "Mean", "+/-", "Tolerance", "Runs needed", "Interval"]
-  unicode.format_table([heading] + rows.map(row => cells(study, row)), [
+  var heading: List<Text> = ["Seat", "Band", "Mean", "+/-", "Tolerance", "Runs needed", "Interval"]
+  if not study.failures.is_empty() { heading.push("Possible bias") }
+  unicode.format_table([heading] + rows.map(row => cells(study, row) + bias_cells(study, row)), [
     :left,
     :left,
     :right,
@@ -38,6 +42,12 @@ fn table_of(study: Study, rows: [Row]) -> Text {
     :right,
     :right,
   ])
+}
+
+fn bias_cells(study: Study, row: Row) -> List<Text> {
+  shift = bias.possible_shift(study, row.index) else return []
+  mark = if bias.exceeds_tolerance(study, row.index) { " !" } else { "" }
+  ["{wording.rounded(shift, shift)}{mark}"]
 }
 
 fn cells(study: Study, row: Row) -> List<Text> {
@@ -141,7 +151,8 @@ fn verdict(study: Study) -> Text {
 
   level = "{study.plan.confidence.percent}% confidence"
   if study.is_precise() {
-    return "Precise: every interval is within its tolerance at {level}."
+    caveat = if study.failures.is_empty() { "" } else { ", but failed runs may bias it" }
+    return "Precise: every interval is within its tolerance at {level}{caveat}."
   }
 
   if study.counted.size < study.plan.min_runs {

@@ -62,3 +62,36 @@ test "runs that don't count yet are mentioned" {
   study.record(Run { seed: 3, took_ms: 0, outcome: values([1.0]) })
   expect full(study).contains("Runs: 1 counted, 0 failed, 1 waiting for seed 2.")
 }
+
+test "a precise study with a failed run says that it may be biased" {
+  outcomes = three_runs() + [Outcome.failed(:killed(11))]
+  expect full(study_with("min-runs 3\nA1 125 25%\nA1 250 9\nB1 125 3", outcomes)) == """
+    Seat  Band   Mean    +/-  Tolerance  Runs needed  Interval  Possible bias
+    A1    125   2.000  0.248        25%            3  ok        0.0250
+    B1    125    0.00   2.48          3            3  ok        0.250
+    A1    250    2.00   2.48          9            2  ok        0.250
+
+    Failed runs:
+      seed 4: killed by signal 11
+
+    Warning: failed runs could bias the answer.
+      1 of 4 runs failed (25.0%), and the intervals only describe the others.
+      Possible bias is how far a mean would move if the failed runs had all given the most
+      extreme value seen so far. Their real values could be further out still.
+
+    Runs: 3 counted, 1 failed.
+    Most work: A1 125.
+    Precise: every interval is within its tolerance at 95% confidence, but failed runs may bias it.
+
+    """
+}
+
+test "a possible bias beyond the tolerance is marked" {
+  outcomes = three_runs() + [Outcome.failed(:timed_out)]
+  text = full(study_with("A1 125 1\nA1 250 0.2\nB1 125 1", outcomes))
+  expect text.lines()[1].ends_with("too wide  0.250 !") and text.count(" !\n") == 1
+}
+
+test "a simulator that seems to ignore its seed gets a warning" {
+  expect full(study_with("A1 125 1", [values([2.0]), values([2.0])])).contains("the same values")
+}

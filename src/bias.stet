@@ -1,0 +1,67 @@
+// The ways in which a study can be precise and still wrong.
+//
+// A run may fail because of the very thing that's measured, as when a long echo takes too long to
+// trace. More runs don't shrink that error, and nothing shows how large it is, so any failure gets
+// the warning.
+import ./study { Study }
+
+pub const headline = "Warning: failed runs could bias the answer."
+
+fn failed_share(study: Study) -> F64 { F64(study.failures.size) / F64(study.finished_count()) }
+
+// How far a mean would move if every failed run had given the most extreme value that was seen.
+// It's none if no run failed, or if too few have counted to show how the values vary.
+pub fn possible_shift(study: Study, index: Size) -> F64? {
+  if study.failures.is_empty() or study.counted.size < 2 { return none }
+  estimate = study.estimates[index]
+  failed_share(study) * max(estimate.highest - estimate.mean, estimate.mean - estimate.lowest)
+}
+
+pub fn exceeds_tolerance(study: Study, index: Size) -> Bool {
+  allowed = study.plan.targets[index].tolerance.allowed(study.estimates[index].mean)
+  possible_shift(study, index) is some(shift) and shift > allowed
+}
+
+// For a study that has failed runs.
+pub fn warning(study: Study) -> Text {
+  claim result.starts_with(headline)
+
+  "{headline}\n{details(study)}"
+}
+
+fn details(study: Study) -> Text {
+  percent = (failed_share(study) * 100.0).to_fixed(1)
+  var text = "  {study.failures.size} of {study.finished_count()} runs failed ({percent}%)"
+  text.add(", and the intervals only describe the others.\n")
+  if study.counted.size >= 2 {
+    text.add(
+      "  Possible bias is how far a mean would move if the failed runs had all given the most\n"
+    )
+    text.add("  extreme value seen so far. Their real values could be further out still.\n")
+  }
+
+  var exposed = 0
+  for index in 0..study.estimates.size {
+    if exceeds_tolerance(study, index) { exposed += 1 }
+  }
+
+  if exposed > 0 {
+    text.add(
+      "  It's beyond the tolerance for {exposed.with_noun("measurement", "measurements")}, marked with !.\n"
+    )
+  }
+
+  if study.failures.any((_, failure) => failure is :timed_out) {
+    text.add("  A time limit drops the slowest runs, which may be those with the longest echoes.\n")
+    text.add("  To include them, begin a new study with a longer --timeout.\n")
+  }
+
+  text
+}
+
+pub const same_values_warning =
+  "Warning: every run gave the same values. Check that the simulator uses its seed."
+
+pub fn ignores_seed(study: Study) -> Bool {
+  study.counted.size >= 2 and study.estimates.all(estimate => estimate.lowest == estimate.highest)
+}

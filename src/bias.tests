@@ -1,0 +1,40 @@
+import ./outcome { Outcome }
+import ./samples { study_with, values }
+
+test "the possible shift is what the worse extreme would really do to the mean" (
+  numbers: List<i8>,
+  extra_failures: u8,
+) {
+  seen = numbers.map(number => F64(number)) + [0.0, 1.0]
+  failures = Int(extra_failures) % 5 + 1
+  successes = seen.map(number => values([number]))
+  study = study_with("A1 125 1", successes + List.filled(failures, Outcome.failed(:timed_out)))
+
+  var worst = 0.0
+  for stand_in in seen {
+    complete = study_with("A1 125 1", successes + List.filled(failures, values([stand_in])))
+    worst = max(worst, (complete.estimates[0].mean - study.estimates[0].mean).abs())
+  }
+
+  expect possible_shift(study, 0) is some(shift) and shift.is_near(worst, 1e-9)
+}
+
+test "the warning counts the means at risk, and explains timeouts" {
+  outcomes = [values([0.0, 0.0]), values([4.0, 4.0]), :failed(:timed_out), :failed(:killed(9))]
+  text = warning(study_with("A1 125 0.9\nA1 250 1", outcomes))
+  expect text.contains("2 of 4 runs failed (50.0%)") and text.contains("for 1 measurement,")
+  expect text.contains("longer --timeout")
+}
+
+test "a study in which every run failed has no shift to show" {
+  study = study_with("A1 125 1", [:failed(:killed(9))])
+  expect possible_shift(study, 0) is none and warning(study).contains("(100.0%)")
+}
+
+test "one measurement that varies shows that the seed is used" {
+  expect not ignores_seed(study_with("A1 125 1\nA1 250 1", [
+    values([2.0, 1.0]),
+    values([2.0, 3.0]),
+  ]))
+  expect not ignores_seed(study_with("A1 125 1", [values([2.0])]))
+}
