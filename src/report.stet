@@ -18,6 +18,12 @@ pub fn full(study: Study) -> Text {
   text + conclusion(study, rows[0])
 }
 
+// One line, for while the study is running.
+pub fn progress(study: Study, jobs: Int) -> Text {
+  total = study.estimates.size
+  "{tally(study)}; {total - too_wide_count(study)} of {total} within tolerance; {outlook(study, jobs)}"
+}
+
 // One of the plan's targets, by its position there.
 data Row { index: Size, runs_needed: Int? }
 
