@@ -1,0 +1,100 @@
+#!/bin/sh
+# Tries the built program, $PROGRAM, with real processes and signals. It runs in an empty folder.
+set -eu
+
+fail() { echo "$*"; exit 1; }
+
+expect_exit() {
+  expected=$1
+  shift
+  code=0
+  "$@" > out 2> err || code=$?
+  [ "$code" = "$expected" ] || fail "$*: expected exit code $expected, but got $code: $(cat out err)"
+}
+
+expect_text() { grep -qF -- "$2" "$1" || fail "expected '$2' in $1, but got: $(cat "$1")"; }
+
+eventually() {
+  for _ in $(seq 300); do
+    if "$@"; then return; fi
+    sleep 0.1
+  done
+  fail "this never came true: $*"
+}
+
+# A zombie has ended too, though nobody may be there to collect it.
+has_ended() { ! grep -qs '^State:[[:space:]]*[^Z[:space:]]' "/proc/$(cat "$1")/status"; }
+
+# Each seed does what the file seed-N says, and then prints its value.
+cat > sim <<'END'
+#!/bin/sh
+if [ -e "seed-$1" ]; then . "./seed-$1"; fi
+echo "A1 125 $(($1 % 2))"
+END
+chmod +x sim
+printf 'min-runs 3\nA1 125 5\n' > plan
+
+# Runs until it's stopped, with a helper that has left its process group and ignores SIGTERM.
+hang='echo $$ > sim.pid; setsid sh -c "trap \"\" TERM; echo \$\$ > helper.pid; exec sleep 100" & wait'
+
+echo "a run that crashes, or leaves a process behind, fails"
+echo 'echo "A1 125 1000"; kill -SEGV $$' > seed-1
+echo 'echo "no mesh" >&2; exit 3' > seed-2
+echo 'sleep 100 & echo $! > left.pid' > seed-3
+echo 'head -c 50000000 /dev/zero; echo; head -c 5000000 /dev/zero >&2' > seed-4
+expect_exit 0 "$PROGRAM" run --plan plan --journal crashes ./sim '{seed}'
+expect_text out 'seed 1: killed by signal 11'
+expect_text out 'seed 2: exit code 3 (no mesh)'
+expect_text out 'seed 3: left a process running'
+expect_text out 'Runs: 3 counted, 3 failed.'
+expect_text out 'could bias the answer'
+has_ended left.pid || fail "a leftover process is still running"
+rm seed-* ./*.pid
+
+echo "a time limit stops all that a run started"
+echo "$hang" > seed-1
+expect_exit 1 "$PROGRAM" run --plan plan --journal slow --timeout 2s --max-runs 1 ./sim '{seed}'
+expect_text out 'seed 1: ran out of time'
+eventually has_ended sim.pid
+eventually has_ended helper.pid
+rm seed-* ./*.pid
+
+# Starts a study in the background, and waits until its third run hangs.
+start_hanging() {
+  echo "$hang" > seed-3
+  "$PROGRAM" run --plan plan --journal "$1" ./sim '{seed}' > first 2> first-errors &
+  study=$!
+  eventually test -s helper.pid
+}
+
+# Checks that the study ended with this code, left nothing running, and resumes with no failure.
+expect_resumes() {
+  code=0
+  wait "$study" || code=$?
+  [ "$code" = "$2" ] || fail "expected exit code $2, but got $code: $(cat first first-errors)"
+  eventually has_ended sim.pid
+  eventually has_ended helper.pid
+  rm seed-* ./*.pid
+  expect_exit 0 "$PROGRAM" run --plan plan --journal "$1" ./sim '{seed}'
+  expect_text out 'Runs: 3 counted, 0 failed.'
+}
+
+echo "a running study can be read, but not run twice, and SIGTERM ends it with its table"
+start_hanging stopped
+expect_exit 2 "$PROGRAM" run --plan plan --journal stopped ./sim '{seed}'
+expect_text err 'another process is running this study'
+expect_exit 1 "$PROGRAM" report --plan plan --journal stopped
+expect_text out 'Runs: 2 counted, 0 failed.'
+kill -TERM "$study"
+expect_resumes stopped 143
+expect_text first 'Runs: 2 counted, 0 failed.'
+
+echo "SIGKILL leaves no process and no lock"
+start_hanging killed
+kill -KILL "$study"
+expect_resumes killed 137
+
+echo "a shutdown that reaches the simulator first isn't a failed run"
+start_hanging shut-down
+kill -TERM "$(cat sim.pid)" "$study"
+expect_resumes shut-down 143
