@@ -2,9 +2,11 @@
 import children { Children }
 import exec
 import system
+import tasks
 import ./outcome { Failure, Outcome, Run }
 import ./plan { Target }
 import ./readings { Readings }
+import ./stopwatch { Stopwatch }
 
 // Wherever this is in an argument, the run's seed takes its place.
 pub const seed_mark = "\{seed}"
@@ -33,13 +35,28 @@ pub fn Setup.check_exists(self) {
   exec.check_exists(@command(0)) catch e { fail CannotRun { reason: "{e}" } }
 }
 
-type Running { started: MonotonicTime, readings: Readings, errors: List<u8> = [] }
+type Running {
+  started: Duration,  // by the stopwatch
+  readings: Readings,
+  errors: List<u8> = [],
+  is_overdue: Bool = false,
+}
 
 // The runs in progress, by seed. Dropping this kills them.
-pub type Simulator { setup: Setup, processes: Children<Int>, running: Map<Int, Running> }
+pub type Simulator {
+  setup: Setup,
+  processes: Children<Int>,
+  running: Map<Int, Running>,
+  stopwatch: Stopwatch,
+}
 
 pub fn Simulator.new(take setup: Setup) -> Simulator {
-  Simulator { setup, processes: Children<Int>.new(max_queued_bytes: 0), running: Map() }
+  Simulator {
+    setup,
+    processes: Children<Int>.new(max_queued_bytes: 0),
+    running: Map(),
+    stopwatch: Stopwatch(),
+  }
 }
 
 pub fn Simulator.running_count(self) -> Size { @running.size }
@@ -49,15 +66,34 @@ pub fn Simulator.start(edit self, seed: Int, targets: [Target]) {
   // terminal's Ctrl-C doesn't reach it either, so that can't look like a crash.
   options = exec.Start { output: :pipe, error: :pipe, group: :tree(linger) }
 
-  @running[seed] = Running { started: Clock.monotonic(), readings: Readings(targets) }
+  @running[seed] = Running { started: @stopwatch.read(), readings: Readings(targets) }
   started = exec.start(@setup.command(seed), options)
-  if not @processes.add(seed, started, @setup.timeout, exec.StopOptions { grace }) {
+  if not @processes.add(seed, started, stop: exec.StopOptions { grace }) {
     panic("a seed isn't started while it's running")
   }
 }
 
-// Waits until `next_finished` has something to do, or the task is canceled.
-pub fn Simulator.wait(edit self) { @processes.wait() }
+// Waits a short while for output or for a run to end, and begins to stop the runs that are overdue.
+pub fn Simulator.wait(edit self) {
+  tasks.limit_waits(@time_to_next_check(), () => @processes.wait())
+  now = @stopwatch.read()
+  for seed, edit run in @running {
+    if not run.is_overdue and now - run.started >= @setup.timeout {
+      run.is_overdue = true
+      @processes.stop(seed)
+    }
+  }
+}
+
+fn Simulator.time_to_next_check(edit self) -> Duration {
+  now = @stopwatch.read()
+  var time = stopwatch.tick
+  for _, run in @running {
+    if not run.is_overdue { time = min(time, run.started + @setup.timeout - now) }
+  }
+
+  time
+}
 
 // Takes in the output that has arrived, up to the end of the next run.
 pub fn Simulator.next_finished(edit self) -> Run? {
@@ -71,7 +107,7 @@ pub fn Simulator.next_finished(edit self) -> Run? {
       :writable(_) => {}
       :exited(seed, result) => {
         run = @running.swap_remove(seed) else panic("only a run that was started can end")
-        took_ms = (Clock.monotonic() - run.started).ms()
+        took_ms = (@stopwatch.read() - run.started).ms()
         if judge(run, result) is some(outcome) { return Run { seed, took_ms, outcome } }
       }
     }
@@ -95,12 +131,12 @@ fn judge(take run: Running, ending: exec.RunResult) -> Outcome? {
     :exited(0) => :left_processes
     :exited(code) => :exited(code, last_line(run.errors))
     :killed(signal) => :killed(signal)
-    :timed_out => :timed_out
+    :canceled if run.is_overdue => :timed_out
     :needs_terminal => :needed_terminal
     :canceled | :failed(:canceled) => return none
     :not_runnable => fail CannotRun { reason: "it isn't a program" }
     :failed(cause) => fail CannotRun { reason: "{cause}" }
-    :too_large => panic("a run's output has no limit")
+    :timed_out | :too_large => panic("the child was started with no limits")
   }
 
   :failed(failure)

@@ -2,10 +2,10 @@ import exec { FakeExec, FakeStreams, Script, ScriptStep, Scripts }
 
 with Exec, Scripts = FakeExec.new(), Net = FakeStreams.new()
 
-fn run_once(script: Script) -> Run {
+fn run_once(script: Script, timeout: Duration = 1m) -> Run {
   Exec.register("sim", script)
   arguments: List<Text> = ["--seed={seed_mark}", "-o", "{seed_mark}/{seed_mark}.wav"]
-  var simulator = Simulator(Setup { program: "sim", arguments, timeout: 1m })
+  var simulator = Simulator(Setup { program: "sim", arguments, timeout })
   simulator.start(7, plan.parse("A1 125 1").targets)
   loop {
     simulator.wait()
@@ -39,4 +39,9 @@ test "a run that takes too long fails, even if it printed everything and ignores
 
 test "a simulator that can't start isn't a failed run" {
   expect run_once(Script { runnable: false }) fails CannotRun { .. }
+}
+
+test "a time limit between the stopwatch's ticks is kept" {
+  expect run_once(Script { steps: [:sleep(280ms), answer] }, 300ms).outcome is :measured(_)
+  expect run_once(Script { steps: [:sleep(320ms), answer] }, 300ms).outcome is :failed(:timed_out)
 }

@@ -98,3 +98,15 @@ echo "a shutdown that reaches the simulator first isn't a failed run"
 start_hanging shut-down
 kill -TERM "$(cat sim.pid)" "$study"
 expect_resumes shut-down 143
+
+echo "a run that's held up while the program is suspended doesn't run out of time"
+echo 'touch begun; while [ ! -e go ]; do sleep 0.05; done; seq 200000' > seed-1
+"$PROGRAM" run --plan plan --journal suspended --timeout 4s ./sim '{seed}' > out 2> err &
+study=$!
+eventually test -e begun
+kill -STOP "$study"
+touch go
+sleep 5
+kill -CONT "$study"
+wait "$study"
+expect_text out 'Runs: 3 counted, 0 failed.'
