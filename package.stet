@@ -7,3 +7,5 @@ limits src/main.stet
   // The user names the simulator and all of its arguments on the command line.
   may run anything
   only src/simulator may use exec.any_program
+  // So a run can't count without being saved.
+  only src/journal may use src/study.Study.record

@@ -53,6 +53,14 @@ pub fn Readings.finish(take self) -> Outcome {
 }
 
 fn outcome_of(readings: Map<Text, Reading>) -> Outcome {
+  // A run succeeds just if every measurement was read, and then gives exactly those values.
+  claim (result is :measured(_)) == every _, reading in readings { reading is :value(_) }
+  claim if result is :measured(found) {
+    found.size == readings.size and every i, entry in readings.entry_list() {
+      entry.value is :value(value) and identical(found[i], value)
+    }
+  }
+
   var values = List<Value>()
   for name, reading in readings {
     match reading {
