@@ -47,7 +47,7 @@ type Draft {
 pub fn parse(text: Str) -> Plan {
   var draft = Draft {}
   for index, line in text.trim_prefix("\u{feff}").lines() {
-    words = line.cut('#').0.words().list()
+    words = words_before_comment(line)
     if words.is_empty() { continue }
     draft.read(words) catch problem { fail InvalidPlan.line(index + 1, problem) }
   }
@@ -60,6 +60,13 @@ pub fn parse(text: Str) -> Plan {
     confidence: Confidence(draft.percent),
     first_seed: draft.first_seed,
   }
+}
+
+// A # inside a word doesn't begin a comment, since a band may be named for a pitch such as C#4.
+fn words_before_comment(line: Str) -> List<Str> {
+  var words = line.words().list()
+  if words.find_where(word => word.starts_with("#")) is some(comment) { words.truncate(comment) }
+  words
 }
 
 fn Draft.read(edit self, words: [Str]) {

@@ -35,3 +35,7 @@ test "nothing is given twice" {
 test "a line that isn't understood is refused" {
   expect parse(each("A1", "A1 125", "minruns 5", "A1 125 1 s")) fails :line(1, :unknown_line)
 }
+
+test "a name may have a sharp sign" {
+  expect parse("A1 C#4 1 #high").targets.map(target => target.name()) == ["A1 C#4"]
+}
