@@ -13,4 +13,18 @@
 4. If any run failed, I'm warned that the answer may be biased.
 5. An interruption never loses a run that was saved, and never turns an unfinished run into a failed one.
 6. Quick runs don't crowd out slow ones: a run counts only once every earlier seed has finished.
-7. No simulator process outlives its time limit or the program.
+7. A run that passes its time limit is stopped, and no simulator process outlives the program.
+
+## Other rules
+- A run also fails if it prints a requested measurement twice, or follows its seat and band with anything but one number of size at most 1e300. Lines of over 64 KiB are ignored.
+- A failed seed is never tried again, even with a longer `--timeout`.
+- A run that's stopped gets SIGTERM, and SIGKILL two seconds later. One that leaves a process running for over a second after it exits fails, and that process is killed.
+- Time in which the program is suspended, as by Ctrl-Z, doesn't count toward a run's time limit. It does count toward `--max-time`.
+- Runs that are in progress when the study is precise, the time budget ends or a signal arrives are stopped and not saved. Their seeds are used on resuming.
+- With several jobs, a study may count some more runs than it needed, since all the runs that were waiting for a slow one count when it ends.
+- After SIGINT, SIGTERM or SIGHUP the program prints the table so far, and then ends by that signal.
+- A simulator that can't be started ends the program with 2, and uses up no seed.
+- A command with no `{seed}` is refused, and a study whose runs all gave the same values gets a warning.
+- Only one process runs a study at a time, and a second is refused at once.
+- A torn last line of the journal is dropped, and its seed is run again. Damage before that, or a repeated seed, is refused with the line's number. A file that isn't a journal, even an empty one, is left alone.
+- A tolerance that would take over a trillion runs, such as a percentage of a mean of 0, is shown as out of reach. The study still goes on to its budget.

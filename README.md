@@ -1,3 +1,74 @@
 # precise
 
-Reruns a randomized simulation with fresh seeds until every requested measurement is precise enough, and warns when failed runs could bias the answer.
+Reruns a randomized simulation with fresh seeds until every requested measurement is precise enough, and warns when failed runs could bias the answer. It's for Linux.
+
+## Try it
+
+Build it with `stet release -o out/precise`. The toy hall in demo/ needs Python 3.
+
+    out/precise run --plan demo/hall.plan --journal hall.runs --jobs 4 demo/hall.py {seed}
+
+It shows a forecast as it goes, and ends with a table that has the hardest measurement first:
+
+    Seat     Band      Mean      +/-  Tolerance  Runs needed  Interval  Possible bias
+    balcony  125Hz   2.4309   0.0297       0.03           85  ok        0.00413
+    balcony  4kHz    1.3991   0.0184         2%           39  ok        0.00363
+    ...
+
+    Failed runs:
+      seed 31: exit code 1 (a ray escaped through the mesh)
+
+    Warning: failed runs could bias the answer.
+      ...
+
+    Runs: 86 counted, 1 failed.
+    Most work: balcony 125Hz.
+    Precise: every interval is within its tolerance at 95% confidence, but failed runs may bias it.
+
+Each finished run is saved in the journal. After Ctrl-C, a kill or a power cut, give the same command again to resume. To see the table without running anything, even while a study is going:
+
+    out/precise report --plan demo/hall.plan --journal hall.runs
+
+The exit code is 0 if the study is precise, 1 if it isn't yet, and 2 if something went wrong.
+
+## Your own study
+
+**The simulator** and its arguments come last, with `{seed}` wherever the seed goes. It has to print a line `SEAT BAND VALUE` for each measurement, and exit with 0. Other lines are ignored.
+
+**The plan** has a line `SEAT BAND TOLERANCE` for each measurement. The tolerance is how far the interval (Student's t) may reach on each side of the mean: an amount such as `0.03`, or a share of the mean such as `2%`. A word that starts with `#` begins a comment. These lines are optional:
+
+| Line | Default | |
+|-|-|-|
+| `min-runs 20` | 10 | Runs that have to count before the study can be precise. At least 2 |
+| `confidence 99%` | 95% | For each interval by itself, from 50% to 99.9999% |
+| `first-seed 5000` | 1 | The seeds go up from here |
+
+**The options** go before the simulator:
+
+| Option | Default | |
+|-|-|-|
+| `--timeout 30s` | 10m | The time limit for each run |
+| `--max-runs 200` | 1000 | The budget of runs for the whole study, including failed ones |
+| `--max-time 8h` | none | The budget of time, which starts again when you resume |
+| `--jobs 4` | 1 | How many runs to do at once |
+
+When you resume, you may change the options, the tolerances, the confidence and the minimum. A change to the command, the list of measurements or the first seed is refused. **A change to the simulator or its input files isn't noticed,** so use a new journal then.
+
+In the table, *Runs needed* is how many runs that measurement's tolerance takes, going by how its values have varied. *Possible bias* is how far the mean would move if the failed runs had all given the most extreme value seen. It's a guide and not a bound.
+
+## What's proved, and what's tested
+
+Proved:
+- No seed is counted twice, and every mean has one value for each counted seed. That holds for a study that's read back from a journal too.
+- A run that's recorded as failed stays on the list of failures and is never counted. A run gives values only if it exited with 0, its output was complete, and every measurement was read. Picking measurements out of the output, and printing the list, are only tested.
+- A run counts only once all earlier seeds have finished, so quick runs can't crowd out slow ones.
+- The verdict begins with "Precise", and a printed report's exit code is 0, just when the minimum has been reached and every interval is within its tolerance. Working out the means and intervals is only tested.
+- The report has the warning about bias whenever a run has failed.
+- A new run is synced to the disk before it counts.
+
+Checked on every call: a run that's about to be saved has an unused seed, and either a failure or the right number of values.
+
+Tested:
+- The statistics, against published t tables and the textbook's formulas, and a study of 16,000 measurements against Python's results. The forecast and the possible bias are tested too.
+- Resuming after simulated kills, power cuts and full disks, and several copies starting at once.
+- With real processes: time limits, signals, suspension, crashes, and that nothing is left running.
