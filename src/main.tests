@@ -2,9 +2,7 @@
 import exec { Script }
 import tasks
 import unix { SignalKind }
-import server/scenarios {
-  CommandResult, current_failure, read_file, run_command, start_command, wait, write_file,
-}
+import server/scenarios { CommandResult, read_file, run_command, start_command, wait, write_file }
 
 with scenarios
 
@@ -209,10 +207,9 @@ test "whatever crashes or fills the disk, a resumed study matches an undisturbed
     resumed = journal.read("runs", plan.parse(plan_text))
 
     // Some faults strike just a simulator, whose run really has failed, so the undisturbed study
-    // gets a failure at the same seed. No fault of this program's own may cause one.
+    // gets a failure at the same seed.
     for seed, failure in resumed.failures {
       if failure is :killed(9) | :exited(1, _) | :timed_out {
-        expect current_failure() is none
         script_seed(seed, Script { code: 9 })
       }
     }
@@ -221,6 +218,13 @@ test "whatever crashes or fills the disk, a resumed study matches an undisturbed
     undisturbed = journal.read("other", plan.parse(plan_text))
     expect resumed.counted == undisturbed.counted and resumed.estimates == undisturbed.estimates
     expect resumed.failures.keys().sorted() == undisturbed.failures.keys()
+  })
+}
+
+test "no crash of the program's own, power cut or full disk makes a run fail" {
+  with_simulator(() => {
+    _ = simulate(only: [:crash, :power_loss, :disk_full], () => run("--jobs 2 --max-runs 3"))
+    expect run("--max-runs 3").stdout.contains("Runs: 3 counted, 0 failed.")
   })
 }
 
