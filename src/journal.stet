@@ -73,34 +73,42 @@ fn replay(file: io.File, plan: Plan) -> Contents {
   if header.measurements != names_in(plan) { fail Unusable.other_measurements }
   if header.first_seed != plan.first_seed { fail Unusable.other_first_seed(header.first_seed) }
 
-  var study = Study(plan), end = reader.position(), line_number = 2
-  while next_line(edit reader) is :whole(line) {
-    run = json.decode_saved<Run>(line) catch _ { fail Unusable.damaged(line_number) }
-    if not study.accepts(run) { fail Unusable.unexpected_run(line_number, run.seed) }
-    study.record(run)
-    end = reader.position()
-    line_number += 1
-  }
-
-  // Each line is synced before the next is written, so a crash can only have torn the last one.
-  // A whole line beyond a broken one means other damage, and cutting there would lose runs.
+  var study = Study(plan), line_number = 2
   loop {
+    end = reader.position()
     match next_line(edit reader) {
-      :whole(_) => fail Unusable.damaged(line_number)
-      :broken => {}
-      :end => return Contents { header, study, end }
+      :whole(body) => {
+        run = json.decode_saved<Run>(body) catch _ { fail Unusable.damaged(line_number) }
+        if not study.accepts(run) { fail Unusable.unexpected_run(line_number, run.seed) }
+        study.record(run)
+      }
+      :damaged => fail Unusable.damaged(line_number)
+      :torn | :end => return Contents { header, study, end }
     }
+
+    line_number += 1
   }
 }
 
-type Line = whole(List<u8>) | broken | end
+type Line = whole(List<u8>) | torn | damaged | end
+
+// Each run's JSON has this just once, since the quotes in a string are escaped.
+const start_of_run = `{"seed":`
 
 fn next_line(edit reader: io.Reader) -> Line {
   start = reader.position()
   line = reader.read_until('\n') else return :end
   has_newline = reader.position() - start > line.size
-  (sum, some(body)) = line.cut(' ') else return :broken
-  if has_newline and sum == checksum(body).bytes { :whole(body) } else { :broken }
+  if has_newline and line.cut(' ') is (sum, some(body)) and sum == checksum(body).bytes {
+    return :whole(body)
+  }
+
+  // Each line is synced before the next is written, so a crash can only have torn the last run.
+  // Anything more is other damage, and cutting it off would lose runs that were saved.
+  if line.utf8_lossy().count(start_of_run) > 1 { return :damaged }
+
+  // With no newline, this is the last line even if another process has since written the rest.
+  if has_newline and reader.fill(1) > 0 { :damaged } else { :torn }
 }
 
 fn line_for(body: Str) -> Text { "{checksum(body)} {body}\n" }

@@ -73,6 +73,63 @@ test "damage before the last line is refused, until that line is deleted" {
   expect read("j", two_bands).counted == [1, 2, 3]
 }
 
+test "several damaged lines at the end are refused, and none is cut off" {
+  save_runs([1, 2, 3, 4])
+  var lines = saved_lines()
+  first_damaged = each(1..=3)
+  for index in first_damaged..lines.size { lines[index] = lines[index].replace("took", "tool") }
+  text = lines.join("").trim_suffix(each("", "\n"))
+  io.save("j", text)
+  expect read("j", two_bands) fails Unusable.damaged(line) and line == first_damaged + 1
+  expect open("j", two_bands, command) fails Unusable.damaged(line) and line == first_damaged + 1
+  expect io.read_text("j") == text
+}
+
+test "one wrong byte, even in place of a newline, can cost only the last run" {
+  save_runs([1, 2, 3])
+  whole = io.read("j")
+  lines = saved_lines()
+  last_start = whole.size - lines[3].size
+  for at in lines[0].size..whole.size {
+    var damaged = copy whole
+    damaged[at] ^= 1
+    io.save("j", damaged)
+    if at < last_start {
+      line_number = whole[..at].count(byte => byte == '\n') + 1
+      expect open("j", two_bands, command) fails Unusable.damaged(line) and line == line_number
+      expect io.read("j") == damaged
+    } else {
+      expect open("j", two_bands, command).study.counted == [1, 2]
+      expect io.read("j") == whole[..last_start]
+    }
+  }
+}
+
+test "a torn run whose last words look like another run is still just torn" {
+  words = json.encode(measured(2))
+  {
+    var journal = open("j", two_bands, command)
+    journal.record(Run { seed: 1, took_ms: 5, outcome: :failed(:exited(1, words)) })
+  }
+
+  io.save("j", io.read_text("j").trim_suffix("}\n"))
+  expect open("j", two_bands, command).study.is_fresh(1)
+}
+
+test "a power cut that garbles the run being saved loses no other" {
+  Fs.garbles_torn_writes = true
+  save_runs([1, 2])
+  {
+    var log = io.open_appender("j")
+    log.add(line_for(json.encode(measured(3))))
+  }
+
+  Disk.restart(each(0..40))
+  journal = open("j", two_bands, command)
+  counted = journal.study.counted
+  expect counted == [1, 2] or counted == [1, 2, 3]
+}
+
 test "a run that's in the file twice is refused" {
   save_runs([1, 2])
   io.append_lines("j", saved_lines()[1])

@@ -137,6 +137,24 @@ test "a study can't be resumed with another command" {
   })
 }
 
+test "a journal whose last three runs are damaged is refused, until they're deleted" {
+  with_simulator(() => {
+    write_file("plan", "A1 125 0.01")
+    undamaged = run("--max-runs 10")
+    var lines = (read_file("runs") else "").lines().map(line => "{line}\n")
+    for index in 8..11 { lines[index] = lines[index].replace("took", "tool") }
+    write_file("runs", lines.join(""))
+
+    refused = refusal("runs: line 9 is damaged. Delete it, and its seed will be run again")
+    expect run("--max-runs 10") == refused and show() == refused
+    expect read_file("runs") == lines.join("")
+
+    write_file("runs", lines[..8].join(""))
+    expect run("--max-runs 10").stdout == undamaged.stdout
+    expect seeds_started() == "1 2 3 4 5 6 7 8 9 10 8 9 10"
+  })
+}
+
 test "a simulator that stops starting ends the work, and costs no seed" {
   with_simulator(() => {
     script_seed(3, Script { runnable: false })
