@@ -19,8 +19,9 @@
 - A run also fails if it prints a requested measurement twice, or follows its seat and band with anything but one number of size at most 1e300. Lines of over 64 KiB are ignored.
 - A failed seed is never tried again, even with a longer `--timeout`.
 - A run that's stopped gets SIGTERM, and SIGKILL two seconds later. One that leaves a process running for over a second after it exits fails, and that process is killed.
-- Time in which the program is suspended, as by Ctrl-Z, doesn't count toward a run's time limit. It does count toward `--max-time`.
-- Runs that are in progress when the study is precise, the time budget ends or a signal arrives are stopped and not saved. Their seeds are used on resuming.
+- Time limits are checked after each run that's started or saved, so a stop can be late by one such step. A run that has ended by then isn't failed for it.
+- When the program is held up, as by Ctrl-Z, a stalled disk or a standard error that nobody reads, only the first half second counts toward a run's time limit. All of it counts toward `--max-time`.
+- Runs that are in progress when the study is precise, the time budget ends or a signal arrives are stopped and not saved. Their seeds are used on resuming. Runs that had already ended are still saved, except after a signal.
 - With several jobs, a study may count some more runs than it needed, since all the runs that were waiting for a slow one count when it ends.
 - After SIGINT, SIGTERM or SIGHUP the program prints the table so far, and then ends by that signal.
 - A simulator that can't be started ends the program with 2, and uses up no seed.

@@ -2,7 +2,9 @@
 import exec { Script }
 import tasks
 import unix { SignalKind }
-import server/scenarios { CommandResult, read_file, run_command, start_command, wait, write_file }
+import server/scenarios {
+  CommandResult, read_file, run_command, set_disk_fault, start_command, wait, write_file,
+}
 
 with scenarios
 
@@ -194,6 +196,20 @@ test "a simulator that dies just before a shutdown reaches us isn't a failed run
   })
 }
 
+test "many runs that ignore SIGTERM are killed together, in time to print the table" {
+  with_simulator(() => {
+    for seed in 1..=20 {
+      script_seed(seed, Script { steps: [:sleep(1h)], ignores_signals: true })
+    }
+
+    process = start_command(run_line("--jobs 20"))
+    wait(1s)
+    process.signal(:term)
+    expect process.wait_for_exit(3s) == 143
+    expect process.stdout().contains("Runs: 0 counted, 0 failed.")
+  })
+}
+
 test "a kill loses no finished run, even one that was waiting for an earlier seed" {
   with_simulator(() => {
     slow_seed(1, 1m)
@@ -264,5 +280,72 @@ test "quick runs don't flood the screen" {
   with_simulator(() => {
     for seed in 1..=7 { slow_seed(seed, 10ms) }
     expect run().stderr.lines().size == 1
+  })
+}
+
+// A script's time only passes while the program is waiting for it. This simulator is a process of
+// its own, which carries on while the program is busy. Each seed's file says how its run goes.
+fn timed_simulator() -> u8 {
+  seed = Env.args()[1].to_int() else panic("it's given a seed")
+  fate = io.read_text("./seed-{seed}") catch _ { panic("each seed has a file") }
+  [ms, code] = fate.words().filter_map(word => word.to_int()) else panic("it has two numbers")
+  _ = tasks.sleep(Duration.from_ms(ms))
+  Console.print(output_for(seed))
+  u8(code)
+}
+
+fn ends_after(seed: Int, time: Duration, code: u8 = 0) {
+  write_file("seed-{seed}", "{time.ms()} {code}")
+}
+
+fn with_timed_simulator(scene: fn()) {
+  scenarios.run(
+    main,
+    autostart: false,
+    files: [("plan", plan_text)],
+    other_programs: _ => timed_simulator(),
+    scene,
+  )
+}
+
+test "the time limit is kept while other runs are failing" {
+  with_timed_simulator(() => {
+    ends_after(1, each(1050ms, 3s))
+    ends_after(2, 950ms)
+    gap = each(0ms, 15ms)
+    for seed in 3..=64 { ends_after(seed, gap * seed, code: 1) }
+    result = run("--jobs 64 --max-runs 64 --timeout 1s")
+    expect result.stdout.contains("  seed 1: ran out of time\n")
+    expect result.stdout.contains("Runs: 1 counted, 63 failed.")
+  })
+}
+
+test "the time budget is kept while runs are failing" {
+  with_timed_simulator(() => {
+    ends_after(1, 1100ms)
+    for seed in 2..=64 { ends_after(seed, 100ms, code: 1) }
+    expect run("--jobs 64 --max-runs 64 --max-time 1s").stdout.contains("0 counted, 63 failed.")
+  })
+}
+
+test "a run that crashes just before the study is precise still brings the warning" {
+  with_timed_simulator(() => {
+    for seed in 1..=7 { ends_after(seed, 1s) }
+    ends_after(8, 950ms, code: 1)
+    result = run("--jobs 8 --max-runs 8")
+    expect result.stdout.contains("Runs: 7 counted, 1 failed.")
+    expect result.stdout.ends_with("but failed runs may bias it.\n")
+  })
+}
+
+test "a shutdown that ends many runs fails none of them, even as the time budget ends" {
+  with_timed_simulator(() => {
+    ends_after(1, 800ms, code: 1)  // This one crashes by itself.
+    for seed in 2..=9 { ends_after(seed, 1s + 10ms * seed, code: 143) }
+    process = start_command(run_line("--jobs 9 --max-runs 9 --max-time {each("1h", "1060ms")}"))
+    wait(1100ms)
+    process.signal(:term)
+    expect process.wait_for_exit(5s) == 143
+    expect show().stdout.contains("Failed runs:\n  seed 1: exit code 1\n\n")
   })
 }

@@ -17,47 +17,70 @@ pub data Budget { jobs: Positive, max_runs: Positive, max_time: Duration }
 // this one hears of it. So a crash is believed only if no signal follows within this time.
 const signal_lag = 100ms
 
-// Also returns when the task is canceled. The runs that are then in progress leave no trace.
+// A run that has ended, and may be saved once it's due. Until then it still takes up its job.
+data Unsaved { run: Run, due: MonotonicTime }
+
+fn Unsaved.new(take run: Run) -> Unsaved {
+  lag = if run.outcome is :failed(:killed(_) | :exited(_, _)) { signal_lag } else { 0s }
+  Unsaved { run, due: Clock.monotonic() + lag }
+}
+
+// Also returns when the task is canceled. The runs that are then unsaved leave no trace.
 pub fn run(edit journal: Journal, setup: Setup, budget: Budget) {
-  var simulator = Simulator(setup)
-  repeat(edit journal, edit simulator, budget) catch e {
+  var simulator = Simulator(setup), progress = Progress { jobs: budget.jobs }
+  if journal.study.finished_count() > 0 { progress.show(journal.study) }
+  backlog = repeat(edit journal, edit simulator, edit progress, budget) catch e {
     simulator.stop()
     fail e
   }
 
   simulator.stop()
-}
-
-fn repeat(edit journal: Journal, edit simulator: Simulator, budget: Budget) {
-  deadline = Clock.monotonic() + budget.max_time
-  first_seed = Int(journal.study.plan.first_seed)
-  var next_seed = journal.study.first_unfinished, progress = Progress { jobs: budget.jobs }
-  if journal.study.finished_count() > 0 { progress.show(journal.study) }
-  while not journal.study.is_precise()
-      and not tasks.is_canceled()
-      and Clock.monotonic() < deadline {
-    if simulator.running_count() < budget.jobs and next_seed - first_seed < budget.max_runs {
-      if journal.study.is_fresh(next_seed) {
-        simulator.start(next_seed, journal.study.plan.targets)
-      }
-
-      next_seed += 1
-      continue
-    }
-
-    if simulator.running_count() == 0 { return }
-    tasks.limit_waits(deadline - Clock.monotonic(), () => simulator.wait())
-    while simulator.next_finished() is some(run) {
-      if may_have_been_interrupted(run) { return }
-      tasks.uncanceled(forever, () => journal.record(run))
-      progress.note(run, journal.study)
-    }
+  for unsaved in backlog {
+    _ = tasks.sleep(max(unsaved.due - Clock.monotonic(), 0s))
+    if tasks.is_canceled() { return }
+    save(edit journal, edit progress, unsaved.run)
   }
 }
 
-fn may_have_been_interrupted(run: Run) -> Bool {
-  if run.outcome is :failed(:killed(_) | :exited(_, _)) { _ = tasks.sleep(signal_lag) }
-  tasks.is_canceled()
+// Returns the runs that had ended, and weren't yet saved, when it was time to stop.
+//
+// Time limits are only enforced in `simulator.wait`. So each turn saves or starts at most one run
+// before it gets there, and waits for nothing else.
+fn repeat(
+  edit journal: Journal,
+  edit simulator: Simulator,
+  edit progress: Progress,
+  budget: Budget,
+) -> Deque<Unsaved> {
+  deadline = Clock.monotonic() + budget.max_time
+  first_seed = Int(journal.study.plan.first_seed)
+  var next_seed = journal.study.first_unfinished, backlog = Deque<Unsaved>()
+  while not journal.study.is_precise() and tasks.yield_now() and Clock.monotonic() < deadline {
+    while not journal.study.is_fresh(next_seed) { next_seed += 1 }
+    busy_jobs = simulator.running_count() + backlog.size
+    var idle_time = 0s
+    if backlog.first() is some(oldest) and oldest.due <= Clock.monotonic() {
+      save(edit journal, edit progress, oldest.run)
+      _ = backlog.pop_front()
+    } else if busy_jobs < budget.jobs and next_seed - first_seed < budget.max_runs {
+      simulator.start(next_seed, journal.study.plan.targets)
+      next_seed += 1
+    } else if busy_jobs > 0 {
+      idle_time = min(deadline, backlog.first()?.due else deadline) - Clock.monotonic()
+    } else {
+      break
+    }
+
+    tasks.limit_waits(idle_time, () => simulator.wait())
+    while simulator.next_finished() is some(run) { backlog.push_back(Unsaved(run)) }
+  }
+
+  backlog
+}
+
+fn save(edit journal: Journal, edit progress: Progress, run: Run) {
+  tasks.uncanceled(forever, () => journal.record(run))
+  progress.note(run, journal.study)
 }
 
 // Keeps the user informed on standard error, which leaves standard output to the final report.

@@ -59,6 +59,13 @@ eventually has_ended sim.pid
 eventually has_ended helper.pid
 rm seed-* ./*.pid
 
+echo "a time limit is kept while other runs are failing"
+expect_exit 1 "$PROGRAM" run --plan plan --journal busy --jobs 64 --max-runs 64 --timeout 1s \
+  sh -c '[ "$0" = 1 ] || exit 1; sleep 3; touch overran; echo "A1 125 1"' '{seed}'
+expect_text out 'seed 1: ran out of time'
+expect_text out 'Runs: 0 counted, 64 failed.'
+[ ! -e overran ] || fail "the slow run wasn't stopped"
+
 # Starts a study in the background, and waits until its third run hangs.
 start_hanging() {
   echo "$hang" > seed-3
