@@ -25,10 +25,37 @@ pub type Estimate {
   scatter: F64 = 0.0,
 }
 
+// Whether the mean and its interval come from these values, and from nothing else.
+pub spec fn Estimate.summarizes(self, values: [Value]) -> Bool {
+  @count == values.size
+    and identical(@mean, mean_of(values))
+    and identical(@scatter, scatter_of(values))
+}
+
+spec fn mean_of(values: [Value]) -> F64 {
+  last = values.last() else return 0.0
+  earlier_mean = mean_of(values[..values.size - 1])
+  earlier_mean + (last - earlier_mean) / count_of(values)
+}
+
+spec fn scatter_of(values: [Value]) -> F64 {
+  last = values.last() else return 0.0
+  earlier = values[..values.size - 1]
+  weight = (count_of(earlier) / count_of(values)).sqrt()
+  scatter_of(earlier).hypot((last - mean_of(earlier)) * weight)
+}
+
+// A proof's list may be longer than any real one.
+spec fn count_of(values: [Value]) -> F64 { F64(min(values.size, Int.max_value())) }
+
 pub fn Estimate.new() -> Estimate { Estimate {} }
 
 // This is Welford's method, which stays accurate when the values are large and close together.
 pub fn Estimate.add(edit self, value: Value) {
+  claim every values: List<Value> {
+    if (old self).summarizes(values) { @summarizes(values + [value]) }
+  }
+
   earlier = F64(@count)
   @count += 1
   @lowest = min(@lowest, value)

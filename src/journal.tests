@@ -20,7 +20,11 @@ test "a study comes back exactly as it was" {
   var journal = open("j", two_bands, command)
   for seed in [4, 1] { journal.record(measured(seed)) }
   journal.record(Run { seed: 2, took_ms: 7, outcome: :failed(:missing("A1 250", 1)) })
-  expect read("j", two_bands) == journal.study
+  (restored, live) = (read("j", two_bands), journal.study)
+  expect restored.plan == live.plan and restored.estimates == live.estimates
+  expect restored.counted == live.counted and restored.failures == live.failures
+  expect restored.waiting == live.waiting and restored.first_unfinished == live.first_unfinished
+  expect restored.seconds_spent == live.seconds_spent
   expect journal.study.counted == [1] and journal.study.waiting.has(4)
 }
 

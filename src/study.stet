@@ -19,6 +19,9 @@ pub type Study {
   pub readonly first_unfinished: Int,
   // The time that the finished runs took, added up.
   pub readonly seconds_spent: F64 = 0.0,
+  // What each successful run measured, by seed, just as it was recorded.
+  pub readonly measured: ProofOnly<SpecMap<Int, List<Value>>> =
+    proof_only(SpecMap<Int, List<Value>>()),
 }
   claim @estimates.size == @plan.targets.size
   claim every _, values in @waiting { values.size == @plan.targets.size }
@@ -28,6 +31,22 @@ pub type Study {
     every j in 0..i { @counted[j] < @counted[i] }
   }
   claim every estimate in @estimates { estimate.count == @counted.size }
+
+  // Those values are what the counted runs gave for that measurement, and for no other.
+  claim every index, estimate in @estimates {
+    estimate.summarizes(values_for(index, @counted, @measured))
+  }
+
+  // A successful run has every value. It's either counted, or waits with those values unchanged.
+  claim every seed: Int {
+    if @measured.get(seed) is some(values) { values.size == @plan.targets.size }
+  }
+  claim every seed: Int {
+    @measured.has(seed) == (@counted.has(seed) or @waiting.has(seed))
+  }
+  claim every seed, values in @waiting {
+    @measured.get(seed) is some(given) and identical(values, given)
+  }
 
   // A failed run is never counted, now or later.
   claim every seed in @counted { not @failures.has(seed) }
@@ -39,7 +58,14 @@ pub type Study {
     @counted.has(seed) or @failures.has(seed)
   }
 
+// What each of these seeds gave for the plan's target at `index`. Study's claims rule out the 0.
+spec fn values_for(index: Int, seeds: [Int], measured: SpecMap<Int, List<Value>>) -> [Value] {
+  seeds.map(seed => measured.get(seed)?.get(index) else 0.0)
+}
+
 pub fn Study.new(take plan: Plan) -> Study {
+  claim identical(result.plan, plan) and result.measured.is_empty() and result.failures.is_empty()
+
   estimates = List.filled(plan.targets.size, Estimate())
   first_unfinished = Int(plan.first_seed)
   Study { plan, estimates, first_unfinished }
@@ -76,12 +102,28 @@ pub fn Study.record(edit self, run: Run) {
     seed == run.seed or @failures.get(seed) == (old @failures).get(seed)
   }
 
+  // A successful run's values are kept under its own seed, and a failed run brings none.
+  claim match run.outcome {
+    :measured(values) => identical(@measured, (old @measured).with_entry(run.seed, values))
+    :failed(_) => identical(@measured, old @measured)
+  }
+
+  // A failed run moves no mean, unless it lets the successful runs that waited for it count.
+  claim if run.outcome is :failed(_) and (old @waiting).is_empty() {
+    identical(@estimates, old @estimates)
+  }
+
+  claim identical(@plan, old @plan)
+
   // No run is left waiting once its turn has come.
   claim @is_fresh(@first_unfinished)
 
   @seconds_spent += F64(run.took_ms) / 1000.0
   match run.outcome {
-    :measured(values) => @waiting[run.seed] = values
+    :measured(values) => {
+      @waiting[run.seed] = values
+      @measured = proof_only(@measured.with_entry(run.seed, values))
+    }
     :failed(failure) => @failures[run.seed] = failure
   }
 
