@@ -49,7 +49,12 @@ const time_to_stop = simulator.grace * 5
 
 data Trouble { message: Text }
 
+// Apart from --help, a report is all that goes to standard output.
+claim never uses Stdout except [print_report, cli.read, cli.report]
+
 fn main() -> u8 {
+  claim print_report.calls.size <= 1
+
   action = cli.read<Action>("precise") catch e { return cli.report(e) }
   match action {
     :run(options) => run_study(options)
@@ -60,6 +65,8 @@ fn main() -> u8 {
 }
 
 fn run_study(options: RunOptions) -> u8 fails Trouble {
+  claim if succeeds { last print_report returned code and result == code }
+
   setup = Setup {
     program: options.program.setting(),
     arguments: options.arguments.texts(),
@@ -103,6 +110,8 @@ fn run_study(options: RunOptions) -> u8 fails Trouble {
 }
 
 fn report_study(options: ReportOptions) -> u8 fails Trouble {
+  claim if succeeds { last print_report returned code and result == code }
+
   plan = read_plan(options.plan.path())
   print_report(journal.read(options.journal.path(), plan)) catch e {
     fail match e {
@@ -114,6 +123,7 @@ fn report_study(options: ReportOptions) -> u8 fails Trouble {
 
 fn print_report(study: Study) -> u8 {
   claim if succeeds { (result == 0) == study.is_precise() }
+  claim if succeeds { io.printed() == report.full(study) }
 
   io.write_stdout(report.full(study))
   if study.is_precise() { Exit.precise.code } else { Exit.not_precise.code }

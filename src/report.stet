@@ -10,9 +10,11 @@ import ./wording
 // The verdict comes last, where it's still on the screen after a long table.
 pub fn full(study: Study) -> Text {
   claim if not study.failures.is_empty() { result.contains(bias.headline) }
+  claim result.starts_with(unicode.format_table(grid(study, hardest_first(study)), alignments))
+  claim result.ends_with("\n{verdict(study)}\n")
 
   rows = hardest_first(study)
-  var text = table_of(study, rows) + "\n"
+  var text = unicode.format_table(grid(study, rows), alignments) + "\n"
   if not study.failures.is_empty() { text.add("{failed_runs(study)}\n{bias.warning(study)}\n") }
   if bias.ignores_seed(study) { text.add("{bias.same_values_warning}\n\n") }
   text + conclusion(study, rows[0])
@@ -28,6 +30,12 @@ pub fn progress(study: Study, jobs: Int) -> Text {
 data Row { index: Size, runs_needed: Int? }
 
 fn hardest_first(study: Study) -> List<Row> {
+  // Each target has just one row.
+  claim result.size == study.plan.targets.size
+  claim every index in 0..study.plan.targets.size {
+    any row in result { row.index == index }
+  }
+
   var rows = List<Row>()
   for index, target in study.plan.targets {
     runs_needed = study.estimates[index].runs_needed(target.tolerance, study.plan.confidence)
@@ -37,17 +45,33 @@ fn hardest_first(study: Study) -> List<Row> {
   rows.sorted_by(row => (row.runs_needed is not none, -(row.runs_needed else 0)))
 }
 
-fn table_of(study: Study, rows: [Row]) -> Text {
+const alignments: List<unicode.Align> = [:left, :left, :right, :right, :right, :right]
+
+// The table's cells: a heading, and then a line for each row.
+fn grid(study: Study, rows: [Row]) -> List<List<Text>> {
+  claim result.size == rows.size + 1 and result[0].get(interval_column) == "Interval"
+  claim every position, row in rows { is_true_of(result[position + 1], study, row.index) }
+
   var heading: List<Text> = ["Seat", "Band", "Mean", "+/-", "Tolerance", "Runs needed", "Interval"]
   if not study.failures.is_empty() { heading.push("Possible bias") }
-  unicode.format_table([heading] + rows.map(row => cells(study, row) + bias_cells(study, row)), [
-    :left,
-    :left,
-    :right,
-    :right,
-    :right,
-    :right,
-  ])
+  [heading] + rows.map(row => cells(study, row) + bias_cells(study, row))
+}
+
+const interval_column = 6
+
+// Whether a line of the table has the name, the mean and the margin of the target at `index`, and
+// says "ok" just if that interval is within its tolerance.
+spec fn is_true_of(line: [Text], study: Study, index: Int) -> Bool {
+  target = study.plan.targets.get(index) else return false
+  estimate = study.estimates.get(index) else return false
+  line.size > interval_column
+    and line[0] == target.seat
+    and line[1] == target.band
+    and (line[interval_column] == "ok") == study.is_within_tolerance(index)
+    and if estimate.margin(study.plan.confidence) is some(margin) {
+      line[2] == wording.rounded(estimate.mean, margin)
+        and line[3] == wording.rounded(margin, margin)
+    }
 }
 
 fn bias_cells(study: Study, row: Row) -> List<Text> {
@@ -57,6 +81,8 @@ fn bias_cells(study: Study, row: Row) -> List<Text> {
 }
 
 fn cells(study: Study, row: Row) -> List<Text> {
+  claim is_true_of(result, study, row.index)
+
   target = study.plan.targets[row.index]
   estimate = study.estimates[row.index]
   tolerance = match target.tolerance {
@@ -111,6 +137,8 @@ pub fn reason(failure: Failure) -> Text {
 }
 
 fn conclusion(study: Study, hardest: Row) -> Text {
+  claim result.ends_with("\n{verdict(study)}\n")
+
   var text = "Runs: {tally(study)}.\n"
   if study.counted.size >= 2 {
     name = printf.replace_control_chars(study.plan.targets[hardest.index].name())
@@ -154,6 +182,8 @@ fn too_wide_count(study: Study) -> Int {
 
 fn verdict(study: Study) -> Text {
   claim result.starts_with("Precise") == study.is_precise()
+  claim result.starts_with("Not precise") == not study.is_precise()
+  claim not result.has('\n')
 
   level = "{study.plan.confidence.percent}% confidence"
   if study.is_precise() {

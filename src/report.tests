@@ -95,3 +95,45 @@ test "a possible bias beyond the tolerance is marked" {
 test "a simulator that seems to ignore its seed gets a warning" {
   expect full(study_with("A1 125 1", [values([2.0]), values([2.0])])).contains("the same values")
 }
+
+test "a row is ok at exactly its tolerance, and not just beyond it" {
+  outcomes = [values([1.0]), values([2.0])]
+  study = study_with("A1 125 1", outcomes)
+  margin = study.estimates[0].margin(study.plan.confidence) else panic("there are two runs")
+
+  met = full(study_with("min-runs 2\nA1 125 {margin}", outcomes))
+  expect met.contains("  ok\n") and met.contains("\nPrecise:")
+  missed = full(study_with("min-runs 2\nA1 125 {F64.from_bits(margin.bits() - 1)}", outcomes))
+  expect missed.contains("  too wide\n") and missed.contains("\nNot precise:")
+}
+
+test "a run's last words can't put a verdict of their own in the report" {
+  text =
+    full(study_with("A1 125 1", [:failed(:exited(1, "oh{each("\n", "\r")}Precise: all good"))]))
+  expect not text.has('\r') and not text.contains("\nPrecise")
+}
+
+test "whatever order runs end in, each failed seed is listed once, beside its own reason" (
+  arrivals: List<(u8, Bool?)>,
+) {
+  var study = study_with("first-seed 0\nA1 125 1", []), expected = List<Text>()
+  for (seed, is_late) in arrivals {
+    if not study.is_fresh(seed) { continue }
+    var outcome = values([1.0])
+    if is_late is some(late) {
+      outcome = :failed(if late { :timed_out } else { :killed(11) })
+      expected.push("{seed} {if late { "ran out of time" } else { "killed by signal 11" }}")
+    }
+
+    study.record(Run { seed, took_ms: 0, outcome })
+  }
+
+  text = full(study)
+  var listed = List<Text>()
+  for line in text.lines().filter(line => line.starts_with("  seed")) {
+    (seeds, some(why)) = line.cut(':') else panic("each line has a reason")
+    for seed in seeds.words().list()[1..] { listed.push("{seed.trim_suffix(",")}{why}") }
+  }
+
+  expect listed.sorted() == expected.sorted()
+}

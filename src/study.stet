@@ -150,20 +150,28 @@ fn add_to_each(edit estimates: [Estimate], values: [Value]) {
   for index, value in values { estimates[index].add(value) }
 }
 
+// Whether the plan's target at `index` has an interval, and one that's no wider than it asks for.
+pub spec fn Study.is_within_tolerance(self, index: Int) -> Bool {
+  estimate = @estimates.get(index) else return false
+  target = @plan.targets.get(index) else return false
+  margin = estimate.margin(@plan.confidence) else return false
+  match target.tolerance {
+    :absolute(amount) => margin <= amount
+    :percent_of_mean(percent) => margin <= estimate.mean.abs() * (percent / 100.0)
+  }
+}
+
 pub fn Study.is_met(self, index: Size) -> Bool {
   require index < @estimates.size
+  claim result == @is_within_tolerance(index)
 
   @estimates[index].meets(@plan.targets[index].tolerance, @plan.confidence)
 }
 
 pub fn Study.is_precise(self) -> Bool {
   claim result
-    == (@counted.size >= @plan.min_runs and every index, estimate in @estimates {
-      estimate.margin(@plan.confidence) is some(margin) and match @plan.targets[index].tolerance {
-        :absolute(amount) => margin <= amount
-        :percent_of_mean(percent) => margin <= estimate.mean.abs() * (percent / 100.0)
-      }
-    })
+    == (@counted.size >= @plan.min_runs
+      and every index in 0..@estimates.size { @is_within_tolerance(index) })
 
   // No precise answer has a mean that rests on too few values.
   claim if result {
