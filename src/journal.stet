@@ -55,8 +55,16 @@ pub fn Journal.record(edit self, run: Run) {
 
   // A run is on the disk before it counts.
   claim before Study.record(_, _) { io.Appender.sync returned _ }
+  claim before io.Appender.sync(_) { io.Appender.add returned _ }
+  claim if succeeds {
+    @log.added == old @log.added + line_of(run) and @log.synced_size == @log.size
+  }
 
-  @log.add(line_for(json.encode(run)))
+  // The run that counts is the one that was saved, and one that can't be saved changes nothing.
+  claim before Study.record(_, recorded) { identical(recorded, run) }
+  claim if succeeds { not @study.is_fresh(run.seed) } else { identical(@study, old @study) }
+
+  @log.add(line_of(run))
   @log.sync()
   @study.record(run)
 }
@@ -110,6 +118,8 @@ fn next_line(edit reader: io.Reader) -> Line {
   // With no newline, this is the last line even if another process has since written the rest.
   if has_newline and reader.fill(1) > 0 { :damaged } else { :torn }
 }
+
+fn line_of(run: Run) -> Text { line_for(json.encode(run)) }
 
 fn line_for(body: Str) -> Text { "{checksum(body)} {body}\n" }
 

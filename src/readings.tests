@@ -41,3 +41,21 @@ test "no part of an overlong line is read" {
   expect outcome_from("A1 250 2{padding}5\nA1 125 1") == :failed(:missing("A1 250", 1))
   expect outcome_from("x{padding}A1 250 2\nA1 125 1") == :failed(:missing("A1 250", 1))
 }
+
+// Some of these names begin with others, and they sort differently as text and as numbers.
+const names: List<Text> = ["A1 125", "A1 1250", "A10 125", "A2 63", "125 A1"]
+
+test "each value goes to its own measurement, however the plan and the output are ordered" (
+  plan_order: [u8; 5],
+  output_order: [u8; 5],
+) {
+  positions: List<Int> = [0, 1, 2, 3, 4]
+  planned =
+    plan.parse(positions.sorted_by(at => plan_order[at]).map(at => "{names[at]} 1\n").join(""))
+  var readings = Readings(planned.targets)
+  for at in positions.sorted_by(at => output_order[at]) { readings.add("{names[at]} {at}\n") }
+
+  :measured(values) = readings.finish() else panic("every measurement was printed")
+  expect values.map(value => names[value.to_int_clamped(0, 4)])
+    == planned.targets.map(target => target.name())
+}
