@@ -113,10 +113,8 @@ fn next_line(edit reader: io.Reader) -> Line {
 
   // Each line is synced before the next is written, so a crash can only have torn the last run.
   // Anything more is other damage, and cutting it off would lose runs that were saved.
-  if line.utf8_lossy().count(start_of_run) > 1 { return :damaged }
-
-  // With no newline, this is the last line even if another process has since written the rest.
-  if has_newline and reader.fill(1) > 0 { :damaged } else { :torn }
+  is_last = reader.fill(1) == 0
+  if is_last and line.utf8_lossy().count(start_of_run) <= 1 { :torn } else { :damaged }
 }
 
 fn line_of(run: Run) -> Text { line_for(json.encode(run)) }

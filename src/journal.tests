@@ -125,13 +125,19 @@ test "a power cut that garbles the run being saved loses no other" {
   save_runs([1, 2])
   {
     var log = io.open_appender("j")
-    log.add(line_for(json.encode(measured(3))))
+    log.add(line_of(measured(3)))
   }
 
   Disk.restart(each(0..40))
   journal = open("j", two_bands, command)
   counted = journal.study.counted
   expect counted == [1, 2] or counted == [1, 2, 3]
+}
+
+test "a last line that's whole, but isn't a run, is refused" {
+  save_runs([1])
+  io.append_lines("j", line_for("[1]"))
+  expect open("j", two_bands, command) fails Unusable.damaged(3)
 }
 
 test "a run that's in the file twice is refused" {

@@ -1,5 +1,6 @@
 // These tests run the real main on a simulated machine, with a scripted simulator.
 import exec { Script }
+import sim
 import tasks
 import unix { SignalKind }
 import server/scenarios {
@@ -154,6 +155,28 @@ test "a journal whose last three runs are damaged is refused, until they're dele
     write_file("runs", lines[..8].join(""))
     expect run("--max-runs 10").stdout == undamaged.stdout
     expect seeds_started() == "1 2 3 4 5 6 7 8 9 10 8 9 10"
+  })
+}
+
+test "a report isn't upset by a line that's finished while it reads" {
+  with_simulator(() => {
+    _ = run("--max-runs 2")
+    earlier = show()
+    _ = run("--max-runs 3")
+    later = show()
+    whole = read_file("runs") else ""
+    write_file("runs", whole.first_bytes(whole.size - 20))
+
+    (result, _) = sim.pause_at_file_operation(
+      each(1..=20),
+      1m,
+      () => show(),
+      _ => {
+        io.open_to_write("runs").add(whole.last_bytes(20)) catch _ { panic("the disk is sound") }
+      },
+    )
+
+    expect result == earlier or result == later
   })
 }
 
@@ -335,6 +358,14 @@ test "a run that crashes just before the study is precise still brings the warni
     result = run("--jobs 8 --max-runs 8")
     expect result.stdout.contains("Runs: 7 counted, 1 failed.")
     expect result.stdout.ends_with("but failed runs may bias it.\n")
+  })
+}
+
+test "runs that end just before the time budget does are still saved" {
+  with_timed_simulator(() => {
+    ends_after(1, 950ms, code: 1)
+    ends_after(2, 960ms)
+    expect run("--jobs 2 --max-time 1s").stdout.contains("Runs: 1 counted, 1 failed.")
   })
 }
 
