@@ -26,6 +26,7 @@
 - After SIGINT, SIGTERM or SIGHUP the program prints the table so far, and then ends by that signal.
 - A simulator that can't be started ends the program with 2, and uses up no seed.
 - A command with no `{seed}` is refused, and a study whose runs all gave the same values gets a warning.
+- Resuming replaces the journal with a fresh copy, so it needs room for one, and the right to write in its folder.
 - Only one process runs a study at a time, and a second is refused at once.
 - A torn last line of the journal is dropped, and its seed is run again. Any damage to that line alone looks the same, and is treated the same. Damage before it, two runs on one line or a repeated seed is refused with the first such line's number, and the file isn't changed. A file that isn't a journal, even an empty one, is left alone.
 - A tolerance that would take over a trillion runs, such as a percentage of a mean of 0, is shown as out of reach. The study still goes on to its budget.

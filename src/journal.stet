@@ -32,18 +32,26 @@ pub fn open(path: Path, plan: Plan, command: [Text]) -> Journal {
     io.save_new(path, line_for(json.encode(header))) catch io.Error { reason: :exists, .. } {}
   }
 
-  var log = io.open_appender(path, wait: 0s) catch io.Error { reason: :busy, .. } {
-    fail Unusable.in_use
-  }
+  resume(path, plan, command) catch io.Error { reason: :busy, .. } { fail Unusable.in_use }
+}
 
-  Contents { header, study, end } = replay(log.file, plan)
+fn resume(path: Path, plan: Plan, command: [Text]) -> Journal {
+  found = io.open_appender(path, wait: 0s)
+  Contents { header, study, end } = replay(found.file, plan)
   if header.command != command { fail Unusable.other_command(header.command) }
-  if end < log.size {
+  if end < found.size {
     Log.line("the journal's last run wasn't saved whole, so it will be run again")
+  } else if study.finished_count() == 0 {
+    return Journal { study, log: found }
   }
 
-  log.cut_to(end)
-  log.sync()  // A kill may have come between the last line and its sync.
+  // The last line may read back without being on the disk, after a kill or a sync that failed. In
+  // the second case no later sync would save it, or what follows it, so the lines are copied.
+  io.save_with(path, add => found.file.read_with(max_bytes: end, add))
+
+  // The lock was on the old file, so another process may have got to the new one first.
+  log = io.open_appender(path, wait: 0s)
+  if log.size != end { fail Unusable.in_use }
   Journal { study, log }
 }
 

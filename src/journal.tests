@@ -134,6 +134,23 @@ test "a power cut that garbles the run being saved loses no other" {
   expect counted == [1, 2] or counted == [1, 2, 3]
 }
 
+test "a line whose sync failed doesn't cost the runs that are saved after it" {
+  save_runs([1])
+
+  // This is what a run leaves if its sync fails, and so does cutting the line off again.
+  {
+    file = io.open_to_write("j")
+    file.add(line_of(measured(2)))
+    Fs.failing_syncs = 1
+    expect file.sync() fails io.Error { .. }
+    Fs.lose_added_bytes()
+  }
+
+  save_runs([3])
+  Disk.restart(each(0..5))
+  expect read("j", two_bands).counted == [1, 2, 3]
+}
+
 test "a last line that's whole, but isn't a run, is refused" {
   save_runs([1])
   io.append_lines("j", line_for("[1]"))

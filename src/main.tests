@@ -244,8 +244,9 @@ test "a kill loses no finished run, even one that was waiting for an earlier see
   })
 }
 
-test "of several copies that begin a study at once, one runs it" {
+test "of several copies that begin or resume a study at once, one runs it" {
   with_simulator(() => {
+    if each(false, true) { _ = run("--max-runs 2") }
     results = simulate(only: [], () => tasks.map_index(3, _ => run()))
     expect results.any(result => result.exit_code == 0)
     expect results.all(result => {
