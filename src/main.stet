@@ -54,6 +54,7 @@ claim never uses Stdout except [print_report, cli.read, cli.report]
 
 fn main() -> u8 {
   claim print_report.calls.size <= 1
+  claim every print_report(_) returned code { result == code }
 
   action = cli.read<Action>("precise") catch e { return cli.report(e) }
   match action {

@@ -127,11 +127,18 @@ pub fn Study.record(edit self, run: Run) {
     :failed(failure) => @failures[run.seed] = failure
   }
 
-  while @advance() {}
+  while @advance() {
+    // The prover can do without this, but only by a long search.
+    invariant every seed: Int {
+      @is_fresh(seed) == ((old self).is_fresh(seed) and seed != run.seed)
+    }
+  }
 }
 
 // Moves past the first unfinished seed, and returns true, if its run has now finished.
 fn Study.advance(edit self) -> Bool {
+  claim every other: Int { @is_fresh(other) == (old self).is_fresh(other) }
+
   seed = @first_unfinished
   if @waiting.swap_remove(seed) is some(values) {
     add_to_each(edit @estimates, values)
