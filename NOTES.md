@@ -5,6 +5,7 @@
 - **Is the confidence for each interval, or for all of them together?** For each. At 95%, expect about one mean in twenty to lie outside its interval, and slightly more because a study stops as soon as it looks precise. Someone who wants all of 100 intervals to hold at once can ask for 99.95%.
 - **Should failed runs stop precision from being claimed?** They don't, since the spec only asks for a warning. The verdict itself says that runs failed, but the exit code is still 0.
 - **Does "fresh seeds" mean random ones?** Here it means seeds that the study hasn't used: 1, 2, 3 and so on, so that any run can be repeated by hand. That relies on the simulator giving independent results for neighboring seeds.
+- **Should a journal with two broken lines at its end be refused, even after a power cut?** It is, since those may be two saved runs. On a file system that leaves old data in a torn write, one run could look like that too, and the lines then have to be deleted by hand.
 
 ## Rules that must always hold
 1. No seed is counted twice, even after a restart.

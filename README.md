@@ -58,17 +58,21 @@ In the table, *Runs needed* is how many runs that measurement's tolerance takes,
 
 ## What's proved, and what's tested
 
-Proved:
-- No seed is counted twice, and every mean has one value for each counted seed. That holds for a study that's read back from a journal too.
-- A run that's recorded as failed stays on the list of failures and is never counted. A run gives values only if it exited with 0, its output was complete, and every measurement was read. Picking measurements out of the output, and printing the list, are only tested.
-- A run counts only once all earlier seeds have finished, so quick runs can't crowd out slow ones.
-- The verdict begins with "Precise", and a printed report's exit code is 0, just when the minimum has been reached and every interval is within its tolerance. Working out the means and intervals is only tested.
-- The report has the warning about bias whenever a run has failed.
-- A new run is synced to the disk before it counts.
+Proved, and where each proof stops:
+- **No seed is counted twice,** even in a study that's read back from a journal. That a journal reads back as it was written is only tested.
+- **Each mean and interval comes from just the values that the counted runs gave for that measurement,** each once, by Welford's running formulas. That those match the textbook's mean and interval is only tested, and so is matching a line of output to its measurement.
+- **A run that's recorded as failed adds no value to any mean,** and stays on the list of failures. A run gives values only if it exited with 0, its output was complete, and every measurement was read. Printing the list is only tested.
+- **A successful run counts just when all earlier seeds have finished,** so quick runs can't crowd out slow ones.
+- **A report's last line begins with "Precise" just when the minimum has been reached and every interval is within its tolerance,** and otherwise with "Not precise". Its exit code is 0 in just the same case, unless a signal ends the program or the report can't be written. Apart from `--help`, nothing else goes to standard output. The progress lines on standard error are only tested.
+- **The table has one row for each measurement, which says "ok" just when its interval is within its tolerance.** Once there's an interval, the row's mean and margin are that measurement's own. Rounding them, the other columns, the order of the rows and lining them up are only tested.
+- **The report has the warning about bias whenever a failed run has been recorded.**
+- **A new run's line is added to the journal and synced before it counts,** and a run that can't be saved changes nothing in the study. What survives a crash is only tested.
 
-Checked on every call: a run that's about to be saved has an unused seed, and either a failure or the right number of values.
+Checked on every call: a run that's about to be saved has an unused seed, and either a failure or the right number of values. So does each run that's read back, whose checksum also has to match.
 
-Tested:
+Only tested:
 - The statistics, against published t tables and the textbook's formulas, and a study of 16,000 measurements against Python's results. The forecast and the possible bias are tested too.
-- Resuming after simulated kills, power cuts and full disks, and several copies starting at once.
-- With real processes: time limits, signals, suspension, crashes, and that nothing is left running.
+- Resuming after simulated kills, power cuts and full disks, several copies starting at once, and a report while a run is being saved.
+- Damaged journals: a last line that's cut anywhere, a wrong byte anywhere in the runs, and several damaged lines at the end.
+- Time limits and the time budget, including while other runs are failing.
+- With real processes: time limits while the program is kept busy, signals, suspension, crashes, and that nothing is left running.
