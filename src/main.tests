@@ -116,6 +116,14 @@ test "runs that are no longer needed are stopped, and aren't failures" {
   })
 }
 
+test "a study goes on if a run that ended alongside the last one widens an interval again" {
+  with_simulator(() => {
+    script_seed(8, Script { steps: [:sleep(10s), :stdout("A1 125 3\nA1 250 2\n")] })
+    result = run("--jobs 8")
+    expect result.exit_code == 0 and result.stdout.contains("Runs: 16 counted, 0 failed.")
+  })
+}
+
 test "a mistake is refused before a study begins" {
   with_simulator(() => {
     expect run_command("run --plan plan --journal runs sim --seed 1")
