@@ -124,6 +124,31 @@ test "a study goes on if a run that ended alongside the last one widens an inter
   })
 }
 
+// There are few values and lengths, so that intervals narrow and widen, and runs end together.
+type Fate = low | high | crash
+type Length = u8 where 1 <= it <= 2
+type Jobs = u8 where 1 <= it <= 6
+
+test "however its runs go, a study ends only when it's precise or has used its budget" (
+  runs: [(Fate, Length); 8],
+  jobs: Jobs,
+) {
+  with_simulator(() => {
+    write_file("plan", "min-runs 2\nA1 125 0.5")
+    for index, (fate, seconds) in runs {
+      script_seed(index + 1, Script {
+        code: if fate is :crash { 1 } else { 0 },
+        steps: [:sleep(1s * Int(seconds)), :stdout("A1 125 {Int(fate)}\n")],
+      })
+    }
+
+    result = run("--jobs {jobs} --max-runs {runs.size}")
+    study = journal.read("runs", plan.parse(read_file("plan") else ""))
+    expect study.is_precise() or study.finished_count() == runs.size
+    expect result.exit_code == if study.is_precise() { 0 } else { 1 }
+  })
+}
+
 test "a mistake is refused before a study begins" {
   with_simulator(() => {
     expect run_command("run --plan plan --journal runs sim --seed 1")
