@@ -15,6 +15,7 @@
 5. An interruption never loses a run that was saved, and never turns an unfinished run into a failed one.
 6. Quick runs don't crowd out slow ones: a run counts only once every earlier seed has finished.
 7. A run that passes its time limit is stopped, and no simulator process outlives the program.
+8. Unless it's interrupted or something goes wrong, a study ends only when it's precise or its budget has ended.
 
 ## Other rules
 - A run also fails if it prints a requested measurement twice, or follows its seat and band with anything but one number of size at most 1e300. Lines of over 64 KiB are ignored.
@@ -23,7 +24,7 @@
 - Time limits are checked after each run that's started or saved, so a stop can be late by one such step. A run that has ended by then isn't failed for it.
 - When the program is held up, as by Ctrl-Z, a stalled disk or a standard error that nobody reads, only the first half second counts toward a run's time limit. All of it counts toward `--max-time`.
 - Runs that are in progress when the study is precise, the time budget ends or a signal arrives are stopped and not saved. Their seeds are used on resuming. Runs that had already ended are still saved, except after a signal.
-- With several jobs, a study may count some more runs than it needed, since all the runs that were waiting for a slow one count when it ends.
+- With several jobs, a study may count some more runs than it needed, since all the runs that were waiting for a slow one count when it ends. So do any that ended at about the same time, and if those widen an interval again, the study goes on.
 - After SIGINT, SIGTERM or SIGHUP the program prints the table so far, and then ends by that signal.
 - A simulator that can't be started ends the program with 2, and uses up no seed.
 - A command with no `{seed}` is refused, and a study whose runs all gave the same values gets a warning.

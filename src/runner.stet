@@ -42,7 +42,7 @@ pub fn run(edit journal: Journal, setup: Setup, budget: Budget) {
   }
 }
 
-// Returns the runs that had ended, and weren't yet saved, when it was time to stop.
+// Returns the runs that had ended, and weren't yet saved, when time ran out or a signal came.
 //
 // Time limits are only enforced in `simulator.wait`. So each turn saves or starts at most one run
 // before it gets there, and waits for nothing else.
@@ -55,14 +55,20 @@ fn repeat(
   deadline = Clock.monotonic() + budget.max_time
   first_seed = Int(journal.study.plan.first_seed)
   var next_seed = journal.study.first_unfinished, backlog = Deque<Unsaved>()
-  while not journal.study.is_precise() and tasks.yield_now() and Clock.monotonic() < deadline {
+  while tasks.yield_now() and Clock.monotonic() < deadline {
+    // An unsaved run may widen an interval again, so a precise study waits for those.
+    is_precise = journal.study.is_precise()
+    if is_precise and backlog.is_empty() { break }
+
     while not journal.study.is_fresh(next_seed) { next_seed += 1 }
     busy_jobs = simulator.running_count() + backlog.size
     var idle_time = 0s
     if backlog.first() is some(oldest) and oldest.due <= Clock.monotonic() {
       save(edit journal, edit progress, oldest.run)
       _ = backlog.pop_front()
-    } else if busy_jobs < budget.jobs and next_seed - first_seed < budget.max_runs {
+    } else if not is_precise
+        and busy_jobs < budget.jobs
+        and next_seed - first_seed < budget.max_runs {
       simulator.start(next_seed, journal.study.plan.targets)
       next_seed += 1
     } else if busy_jobs > 0 {
