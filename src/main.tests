@@ -252,6 +252,17 @@ test "a simulator that dies just before a shutdown reaches us isn't a failed run
   })
 }
 
+// In `simulator | awk ...`, awk and the shell exit with 0 when the simulator is killed.
+test "a script that exits with 0 just before a shutdown reaches us isn't a failed run" {
+  with_simulator(() => {
+    script_seed(1, Script { steps: [:sleep(10s)] })
+    process = start_command(run_line(""))
+    wait(10050ms)
+    process.signal(:term)
+    expect process.wait_for_exit(5s) == 143 and process.stdout().contains("0 failed")
+  })
+}
+
 test "many runs that ignore SIGTERM are killed together, in time to print the table" {
   with_simulator(() => {
     for seed in 1..=20 {
