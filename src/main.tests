@@ -263,6 +263,25 @@ test "a script that exits with 0 just before a shutdown reaches us isn't a faile
   })
 }
 
+test "whatever a shutdown leaves of a run's output and exit code, its seed still gets to count" (
+  code: u8,
+  printed: u8,
+  repeats_it: Bool,
+) {
+  with_simulator(() => {
+    // The last value is left out or cut to something that isn't a number.
+    output = "A1 125 1\nA1 250 -".first_bytes(printed).repeat(if repeats_it { 2 } else { 1 })
+    script_seed(1, Script { code, steps: [:sleep(10s), :stdout(output)] })
+    process = start_command(run_line(""))
+    wait(10050ms)
+    process.signal(each(SignalKind.int, :term, :hup))
+    expect process.wait_for_exit(5s) is not none
+
+    slow_seed(1, 10s)
+    expect run("--max-runs 1").stdout.contains("Runs: 1 counted, 0 failed.")
+  })
+}
+
 test "many runs that ignore SIGTERM are killed together, in time to print the table" {
   with_simulator(() => {
     for seed in 1..=20 {
