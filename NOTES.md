@@ -24,6 +24,7 @@
 - Time limits are checked after each run that's started or saved, so a stop can be late by one such step. A run that has ended by then isn't failed for it.
 - When the program is held up, as by Ctrl-Z, a stalled disk or a standard error that nobody reads, only the first half second counts toward a run's time limit. All of it counts toward `--max-time`.
 - Runs that are in progress when the study is precise, the time budget ends or a signal arrives are stopped and not saved. Their seeds are used on resuming. Runs that had already ended are still saved, except after a signal.
+- A shutdown may reach the simulator first, so a failure is saved only if no signal follows within 0.1 s. Its job is idle for that long.
 - With several jobs, a study may count some more runs than it needed, since all the runs that were waiting for a slow one count when it ends. So do any that ended at about the same time, and if those widen an interval again, the study goes on.
 - After SIGINT, SIGTERM or SIGHUP the program prints the table so far, and then ends by that signal.
 - A simulator that can't be started ends the program with 2, and uses up no seed.

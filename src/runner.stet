@@ -14,14 +14,15 @@ pub type Positive = Int where it >= 1
 pub data Budget { jobs: Positive, max_runs: Positive, max_time: Duration }
 
 // A shutdown or a batch system signals every process, and the simulator may die a moment before
-// this one hears of it. So a crash is believed only if no signal follows within this time.
+// this one hears of it. That can look like any failure, since a script around it may still exit
+// with 0. So a failure is believed only if no signal follows within this time.
 const signal_lag = 100ms
 
 // A run that has ended, and may be saved once it's due. Until then it still takes up its job.
 data Unsaved { run: Run, due: MonotonicTime }
 
 fn Unsaved.new(take run: Run) -> Unsaved {
-  lag = if run.outcome is :failed(:killed(_) | :exited(_, _)) { signal_lag } else { 0s }
+  lag = if run.outcome is :failed(_) { signal_lag } else { 0s }
   Unsaved { run, due: Clock.monotonic() + lag }
 }
 
