@@ -1,4 +1,4 @@
-import ./outcome { Outcome }
+import ./outcome { Outcome, Run }
 import ./samples { study_with, values }
 
 test "the possible shift is what the worse extreme would really do to the mean" (
@@ -17,6 +17,16 @@ test "the possible shift is what the worse extreme would really do to the mean" 
   }
 
   expect possible_shift(study, 0) is some(shift) and shift.is_near(worst, 1e-9)
+}
+
+test "runs that don't count yet don't hide a possible bias" {
+  crash = Outcome.failed(:killed(9))
+  var study = study_with("A1 125 0.9", [values([0.0]), values([4.0]), crash, crash])
+  for seed in 6..=100 {
+    study.record(Run { seed, took_ms: 0, outcome: values([2.0]) })
+  }
+
+  expect possible_shift(study, 0) == 1.0 and exceeds_tolerance(study, 0)
 }
 
 test "the warning counts the means at risk, and explains timeouts" {
