@@ -19,6 +19,37 @@ test "the possible shift is what the worse extreme would really do to the mean" 
   expect possible_shift(study, 0) is some(shift) and shift.is_near(worst, 1e-9)
 }
 
+type Fate = unfinished | crashed | gave(i8)
+
+// Seeds 1 and 2 give 0 and 1, and later ones meet these fates. `crash` is what a crashed run gives.
+fn study_of(fates: [Fate], crash: Outcome) -> Study {
+  var study = study_with("A1 125 1", [values([0.0]), values([1.0])])
+  for index, fate in fates {
+    outcome = match fate {
+      :unfinished => continue
+      :crashed => crash
+      :gave(number) => values([F64(number)])
+    }
+
+    study.record(Run { seed: index + 3, took_ms: 0, outcome })
+  }
+
+  study
+}
+
+test "the possible shift is still what would really happen, whichever runs are unfinished" (
+  fates: List<Fate>,
+) {
+  study = study_of(fates, :failed(:killed(9)))
+  estimate = study.estimates[0]
+  var worst = 0.0
+  for extreme in [estimate.lowest, estimate.highest] {
+    worst = max(worst, (study_of(fates, values([extreme])).estimates[0].mean - estimate.mean).abs())
+  }
+
+  expect (possible_shift(study, 0) else 0.0).is_near(worst, 1e-9)
+}
+
 test "runs that don't count yet don't hide a possible bias" {
   crash = Outcome.failed(:killed(9))
   var study = study_with("A1 125 0.9", [values([0.0]), values([4.0]), crash, crash])
