@@ -26,6 +26,7 @@
 - Runs that are in progress when the study is precise, the time budget ends or a signal arrives are stopped and not saved. Their seeds are used on resuming. Runs that had already ended are still saved, except after a signal.
 - A shutdown may reach the simulator first, so a failure is saved only if no signal follows within 0.1 s. Its job is idle for that long.
 - With several jobs, a study may count some more runs than it needed, since all the runs that were waiting for a slow one count when it ends. So do any that ended at about the same time, and if those widen an interval again, the study goes on.
+- Possible bias leaves out the runs after an unfinished seed, as the means do. So it's 0 if every failure is among those.
 - After SIGINT, SIGTERM or SIGHUP the program prints the table so far, and then ends by that signal.
 - A simulator that can't be started ends the program with 2, and uses up no seed.
 - A command with no `{seed}` is refused, and a study whose runs all gave the same values gets a warning.

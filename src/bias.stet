@@ -7,14 +7,16 @@ import ./study { Study }
 
 pub const headline = "Warning: failed runs could bias the answer."
 
-fn failed_share(study: Study) -> F64 { F64(study.failures.size) / F64(study.finished_count()) }
-
 // How far a mean would move if every failed run had given the most extreme value that was seen.
 // It's none if no run failed, or if too few have counted to show how the values vary.
 pub fn possible_shift(study: Study, index: Size) -> F64? {
   if study.failures.is_empty() or study.counted.size < 2 { return none }
+
+  // The runs after an unfinished seed are in no mean yet, whether or not they failed.
+  settled = study.first_unfinished - Int(study.plan.first_seed)
+  failed_share = F64(settled - study.counted.size) / F64(settled)
   estimate = study.estimates[index]
-  failed_share(study) * max(estimate.highest - estimate.mean, estimate.mean - estimate.lowest)
+  failed_share * max(estimate.highest - estimate.mean, estimate.mean - estimate.lowest)
 }
 
 pub fn exceeds_tolerance(study: Study, index: Size) -> Bool {
@@ -30,7 +32,7 @@ pub fn warning(study: Study) -> Text {
 }
 
 fn details(study: Study) -> Text {
-  percent = (failed_share(study) * 100.0).to_fixed(1)
+  percent = (F64(study.failures.size) / F64(study.finished_count()) * 100.0).to_fixed(1)
   var text = "  {study.failures.size} of {study.finished_count()} runs failed ({percent}%)"
   text.add(", and the intervals only describe the others.\n")
   if study.counted.size >= 2 {
