@@ -1,3 +1,4 @@
+import file_details
 import system { FakeDisk, FakeLog }
 
 with Fs, Disk, FileInfo, FileControl = FakeDisk.new(), Log = FakeLog.new()
@@ -52,6 +53,14 @@ test "some other file is left alone" {
   io.save("j", text)
   expect open("j", two_bands, command) fails Unusable.not_a_journal
   expect io.read_text("j") == text
+}
+
+test "a study begins where a link leads, and resumes through it" {
+  io.make_folders("scratch")
+  file_details.make_symlink("scratch/j", "j")
+  save_runs([1])
+  save_runs([2])
+  expect read("scratch/j", two_bands).counted == [1, 2]
 }
 
 test "a last line that was cut short anywhere is dropped, and its seed is used again" {
