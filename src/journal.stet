@@ -3,6 +3,7 @@
 //
 // The means aren't saved. They are worked out again from the runs, so the two can't disagree.
 import crc
+import file_details
 import io
 import json { Json }
 import ./outcome { Run }
@@ -27,9 +28,11 @@ pub type Journal { pub readonly study: Study, log: io.Appender }
 
 // Resumes the study at `path`, or begins one if there's no such file.
 pub fn open(path: Path, plan: Plan, command: [Text]) -> Journal {
-  if not io.exists(path) {
+  // A link may lead to a file that isn't there yet.
+  target = file_details.resolve_link(path)
+  if not io.exists(target) {
     header = Header { command, first_seed: plan.first_seed, measurements: names_in(plan) }
-    io.save_new(path, line_for(json.encode(header))) catch io.Error { reason: :exists, .. } {}
+    io.save_new(target, line_for(json.encode(header))) catch io.Error { reason: :exists, .. } {}
   }
 
   resume(path, plan, command) catch io.Error { reason: :busy, .. } { fail Unusable.in_use }
