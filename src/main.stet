@@ -56,6 +56,9 @@ fn main() -> u8 {
   claim print_report.calls.size <= 1
   claim every print_report(_) returned code { result == code }
 
+  // Only --help can exit with 0 and no report.
+  claim if result == 0 { print_report returned _ or cli.report called }
+
   action = cli.read<Action>("precise") catch e { return cli.report(e) }
   match action {
     :run(options) => run_study(options)
