@@ -63,7 +63,7 @@ Proved, and where each proof stops:
 - **Each mean and interval comes from just the values that the counted runs gave for that measurement,** each once, by Welford's running formulas. That those match the textbook's mean and interval is only tested, and so is matching a line of output to its measurement.
 - **A run that's recorded as failed adds no value to any mean,** and stays on the list of failures. A run gives values only if it exited with 0, its output was complete, and every measurement was read. Printing the list is only tested.
 - **A successful run counts just when all earlier seeds have finished,** so quick runs can't crowd out slow ones.
-- **A report's last line begins with "Precise" just when the minimum has been reached and every interval is within its tolerance,** and otherwise with "Not precise". Its exit code is 0 in just the same case, unless a signal ends the program or the report can't be written. Apart from `--help`, nothing else goes to standard output. The progress lines on standard error are only tested.
+- **A report's last line begins with "Precise" just when the minimum has been reached and every interval is within its tolerance,** and otherwise with "Not precise". Its exit code is 0 in just the same case, unless a signal ends the program or the report can't be written. Apart from `--help`, nothing else exits with 0 or goes to standard output. The progress lines on standard error are only tested.
 - **The table has one row for each measurement, which says "ok" just when its interval is within its tolerance.** Once there's an interval, the row's mean and margin are that measurement's own. Rounding them, the other columns, the order of the rows and lining them up are only tested.
 - **The report has the warning about bias whenever a failed run has been recorded.**
 - **A new run's line is added to the journal and synced before it counts,** and a run that can't be saved changes nothing in the study. What survives a crash is only tested.
@@ -71,6 +71,7 @@ Proved, and where each proof stops:
 Checked on every call: a run that's about to be saved has an unused seed, and either a failure or the right number of values. So does each run that's read back, whose checksum also has to match.
 
 Only tested:
+- The loop around the proved parts: that each run that ends is recorded, that a study goes on until it's precise or its budget ends, and that a shutdown fails no run.
 - The statistics, against published t tables and the textbook's formulas, and a study of 16,000 measurements against Python's results. The forecast and the possible bias are tested too.
 - Resuming after simulated kills, power cuts and full disks, several copies starting at once, and a report while a run is being saved.
 - Damaged journals: a last line that's cut anywhere, a wrong byte anywhere in the runs, and several damaged lines at the end.
