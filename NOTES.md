@@ -4,13 +4,6 @@
 - **Should a changed simulator or input file stop a study from resuming?** Only a changed command does. Ten runs on a hall with an echo of 1 s and ten after it was edited to 2 s gave "Precise", with 1.53 ± 0.23 and no warning. The plan could name files whose checksums have to stay the same.
 - **Should one measurement that has never varied get a warning?** There's one only if none has. A value that's 1 in one run of twenty, and otherwise 0, was called precise at 0 ± 0 after ten runs. A warning for each would also name the measurements that really are fixed.
 - **How long should a run's result wait for a signal?** A shutdown may reach the simulator before this program. A failure waits 0.1 s, so rule 5 can still be broken if the signal comes later than that, or the program is suspended just then. A success doesn't wait, so a simulator that answers SIGTERM by printing its values so far and exiting with 0 could get a short run counted. Longer waits would slow down quick runs.
-- **Should time in which the program is held up count toward a run's limit?** It mostly doesn't, since the run may be stuck on its output. So during Ctrl-Z nothing stops a run, and one that took 3 s under a limit of 1 s was counted.
-- **Should a simulator that can't be started stop the runs in progress?** It does, at once, and their work is done again on resuming. The program could let them finish first.
-- **What does the simulator print, and how does it get its seed?** The spec doesn't say. It gets the seed in place of `{seed}` in its arguments, and prints a line `SEAT BAND VALUE` for each measurement. A simulator with another format needs a small script around it.
-- **Is the confidence for each interval, or for all of them together?** For each. At 95%, expect about one mean in twenty to lie outside its interval, and more because a study stops as soon as it looks precise. In a model of that rule, 5 to 7% did with normal values and 10 to 14% with skewed (exponential) ones, or up to 11% and 25% with `min-runs 2`. Someone who wants all of 100 intervals to hold at once can ask for 99.95%.
-- **Should failed runs stop precision from being claimed?** They don't, since the spec only asks for a warning. The verdict itself says that runs failed, but the exit code is still 0, even when 490 of 500 runs failed.
-- **Does "fresh seeds" mean random ones?** Here it means seeds that the study hasn't used: 1, 2, 3 and so on, so that any run can be repeated by hand. That relies on the simulator giving independent results for neighboring seeds.
-- **Should a journal with two broken lines at its end be refused, even after a power cut?** It is, since those may be two saved runs. On a file system that leaves old data in a torn write, one run could look like that too, and the lines then have to be deleted by hand.
 
 ## Rules that must always hold
 1. No seed is counted twice, even after a restart.
@@ -23,20 +16,25 @@
 8. Unless it's interrupted or something goes wrong, a study ends only when it's precise or its budget has ended.
 
 ## Other rules
+- Fresh seeds are those that the study hasn't used, in order, so that any run can be repeated by hand. That relies on the simulator giving independent results for neighboring seeds.
+- A simulator that takes its seed or prints its values in another way than README.md gives needs a small script around it.
+- The confidence is for each interval by itself. To have all of 100 intervals hold at once at 95%, ask for 99.95%.
+- A study stops as soon as it looks precise, so its intervals miss more often than the confidence says. In a model at 95%, 5 to 7% missed with normal values and 10 to 14% with skewed (exponential) ones, or up to 11% and 25% with `min-runs 2`.
+- Failed runs don't keep a study from being precise. The verdict says that runs failed, but the exit code is 0, however many did.
 - A run also fails if it prints a requested measurement twice, or follows its seat and band with anything but one number of size at most 1e300. Lines of over 64 KiB are ignored.
 - A failed seed is never tried again, even with a longer `--timeout`.
 - A run that's stopped gets SIGTERM, and SIGKILL two seconds later. One that leaves a process running for over a second after it exits fails, and that process is killed.
 - Each run is watched by a process named stet-exec. If SIGKILL ends both that and the program, the processes that the run started are left running, despite rule 7.
 - Time limits are checked after each run that's started or saved, so a stop can be late by one such step. A run that has ended by then isn't failed for it.
-- When the program is held up, as by Ctrl-Z, a stalled disk or a standard error that nobody reads, only the first half second counts toward a run's time limit. All of it counts toward `--max-time`.
+- When the program is held up, as by Ctrl-Z, a stalled disk or a standard error that nobody reads, only the first half second counts toward a run's time limit. All of it counts toward `--max-time`. So during Ctrl-Z nothing stops a run, and one that goes over its limit then may count.
 - Runs that are in progress when the study is precise, the time budget ends or a signal arrives are stopped and not saved. Their seeds are used on resuming. Runs that had already ended are still saved, except after a signal.
 - A shutdown may reach the simulator first, so a failure is saved only if no signal follows within 0.1 s. Its job is idle for that long.
 - With several jobs, a study may count some more runs than it needed, since all the runs that were waiting for a slow one count when it ends. So do any that ended at about the same time, and if those widen an interval again, the study goes on.
 - Possible bias leaves out the runs after an unfinished seed, as the means do. So it's 0 if every failure is among those.
 - After SIGINT, SIGTERM or SIGHUP the program prints the table so far, and then ends by that signal.
-- A simulator that can't be started ends the program with 2, and uses up no seed.
+- A simulator that can't be started ends the program with 2, and uses up no seed. The runs in progress are stopped at once, and done again on resuming.
 - A command with no `{seed}` is refused, and a study whose runs all gave the same values gets a warning.
 - Resuming replaces the journal with a fresh copy, so it needs room for one, and the right to write in its folder.
 - Only one process runs a study at a time, and a second is refused at once.
-- A torn last line of the journal is dropped, and its seed is run again. Any damage to that line alone looks the same, and is treated the same. So does an end that was cut off or overwritten with zeros, however many runs it held. Other damage, two runs on one line or a repeated seed is refused with the first such line's number, and the file isn't changed. A file that isn't a journal, even an empty one, is left alone.
+- A torn last line of the journal is dropped, and its seed is run again. Any damage to that line alone looks the same, and is treated the same. So does an end that was cut off or overwritten with zeros, however many runs it held. Other damage, two runs on one line or a repeated seed is refused with the first such line's number, and the file isn't changed. That includes two broken lines at the end, even if a power cut made them from one run, and they then have to be deleted by hand. A file that isn't a journal, even an empty one, is left alone.
 - A tolerance that would take over a trillion runs, such as a percentage of a mean of 0, is shown as out of reach. The study still goes on to its budget.
