@@ -164,6 +164,14 @@ test "a mistake is refused before a study begins" {
   })
 }
 
+test "a malformed setting is refused before it can fail every run" {
+  with_simulator(() => {
+    write_file("plan", "A1 125 5\nmin-runs = 20\n")
+    expect run("--max-runs 2") == refusal("line 2 of the plan: {plan.Problem.unknown_line.message}")
+    expect read_file("runs") is none and Exec.calls.is_empty()
+  })
+}
+
 test "a study can't be resumed with another command" {
   with_simulator(() => {
     _ = run("--max-runs 1")

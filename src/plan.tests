@@ -39,3 +39,7 @@ test "a line that isn't understood is refused" {
 test "a name may have a sharp sign" {
   expect parse("A1 C#4 1 #high").targets.map(target => target.name()) == ["A1 C#4"]
 }
+
+test "a setting with an equals sign isn't a measurement" {
+  expect parse("A 125 5\nmin-runs = 20") fails :line(2, :unknown_line)
+}
