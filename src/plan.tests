@@ -43,3 +43,16 @@ test "a name may have a sharp sign" {
 test "a setting with an equals sign isn't a measurement" {
   expect parse("A 125 5\nmin-runs = 20") fails :line(2, :unknown_line)
 }
+
+test "whatever follows a setting's name, the line is that setting or is refused by its number" {
+  name = each("min-runs", "confidence", "first-seed")
+  var words: List<Text> = []
+  for _ in 0..each(0..=3) { words.push(each("=", "60", "60%", "A")) }
+
+  plan = parse("A 125 5\n {name}\t{words.join(" ")} # why\nB 125 5") catch e {
+    expect e is :line(2, _) and words != ["60"]
+    return
+  }
+
+  expect plan.targets.map(target => target.name()) == ["A 125", "B 125"] and words.size == 1
+}
