@@ -74,6 +74,7 @@ fn Draft.read(edit self, words: [Str]) {
     ["min-runs", word] => @min_runs = parse_min_runs(word) else fail Problem.bad_min_runs
     ["confidence", word] => @percent = parse_confidence(word) else fail Problem.bad_confidence
     ["first-seed", word] => @first_seed = parse_seed(word) else fail Problem.bad_first_seed
+    ["min-runs" | "confidence" | "first-seed", ..] => fail Problem.unknown_line
     [seat, band, word] => {
       tolerance = parse_tolerance(word) else fail Problem.bad_tolerance
       @targets.push(Target { seat, band, tolerance })

@@ -56,3 +56,7 @@ test "whatever follows a setting's name, the line is that setting or is refused 
 
   expect plan.targets.map(target => target.name()) == ["A 125", "B 125"] and words.size == 1
 }
+
+test "a setting's name may be a band, or part of a seat" {
+  expect parse("confidence2 min-runs 1").targets[0].name() == "confidence2 min-runs"
+}
