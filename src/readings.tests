@@ -59,3 +59,7 @@ test "each value goes to its own measurement, however the plan and the output ar
   expect values.map(value => names[value.to_int_clamped(0, 4)])
     == planned.targets.map(target => target.name())
 }
+
+test "a byte-order mark doesn't hide the first line" {
+  expect outcome_from("\u{feff}A1 125 1.0\nA1 250 2\n") == :measured([1.0, 2.0])
+}
