@@ -63,3 +63,21 @@ test "each value goes to its own measurement, however the plan and the output ar
 test "a byte-order mark doesn't hide the first line" {
   expect outcome_from("\u{feff}A1 125 1.0\nA1 250 2\n") == :measured([1.0, 2.0])
 }
+
+test "a mark at the start changes nothing, wherever the output is cut into pieces" {
+  // The padding makes the first line as long as one can be, or a byte longer.
+  padding = " ".repeat(each(0, longest_line - 8, longest_line - 7))
+  first_line = each("", "tracing", "A1 125 x", "A1 125 1") + padding
+  output = "{first_line}{each("", "\nA1 250 2", "\r\nA1 250 2\nA1 125 3")}"
+  marked = concat(["\u{feff}", output])
+  at = each(0..=3)
+  var readings = Readings(targets)
+  readings.add(marked[..at])
+  readings.add(marked[at..])
+  expect readings.finish() == outcome_from(output)
+}
+
+test "only one mark is ignored, and only at the very start" {
+  before = each("\u{feff}", " ", "\n", "tracing\r")
+  expect outcome_from("{before}\u{feff}A1 125 1\nA1 250 2") == :failed(:missing("A1 125", 1))
+}
