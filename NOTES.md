@@ -22,7 +22,7 @@
 - A study stops as soon as it looks precise, so its intervals miss more often than the confidence says. In a model at 95%, 5 to 7% missed with normal values and 10 to 14% with skewed (exponential) ones, or up to 11% and 25% with `min-runs 2`.
 - Failed runs don't keep a study from being precise. The verdict says that runs failed, but the exit code is 0, however many did.
 - A plan line whose first word is a setting's name is never a measurement, and is refused with its number if it's malformed. A seat may have a longer name, such as `confidence2`.
-- A run also fails if it prints a requested measurement twice, or follows its seat and band with anything but one number of size at most 1e300. Lines of over 64 KiB are ignored.
+- A run also fails if it prints a requested measurement twice, or follows its seat and band with anything but one number of size at most 1e300. Lines of over 64 KiB are ignored, and so is one byte-order mark at the very start of the output.
 - A failed seed is never tried again, even with a longer `--timeout`.
 - A run that's stopped gets SIGTERM, and SIGKILL two seconds later. One that leaves a process running for over a second after it exits fails, and that process is killed.
 - Each run is watched by a process named stet-exec. If SIGKILL ends both that and the program, the processes that the run started are left running, despite rule 7.

@@ -6,12 +6,15 @@ import ./plan { Target }
 // A longer line is taken for chatter, so that a run which prints without end can't fill memory.
 const longest_line = 1 << 16
 
+const byte_order_mark = "\u{feff}"
+
 type Reading = absent | value(Value) | unreadable | repeated
 
 pub type Readings {
   by_name: Map<Text, Reading>,
-  // The line so far, up to one byte more than the longest.
+  // The line so far, up to one byte more than a mark and the longest line.
   line: List<u8> = [],
+  is_first_line: Bool = true,
 }
 
 pub fn Readings.new(targets: [Target]) -> Readings {
@@ -21,12 +24,21 @@ pub fn Readings.new(targets: [Target]) -> Readings {
 pub fn Readings.add(edit self, output: [u8]) {
   for byte in output {
     // A progress bar ends its line with just a carriage return.
-    if byte is '\n' | '\r' { @end_line() } else if @line.size <= longest_line { @line.push(byte) }
+    if byte is '\n' | '\r' {
+      @end_line()
+    } else if @line.size <= byte_order_mark.size + longest_line {
+      @line.push(byte)
+    }
   }
 }
 
 fn Readings.end_line(edit self) {
-  line = replace(edit @line, [])
+  var line = replace(edit @line, [])
+  if @is_first_line and line.starts_with(byte_order_mark) {
+    line.remove_range(0, byte_order_mark.size)
+  }
+
+  @is_first_line = false
   if line.size > longest_line { return }
   text = line.utf8_lossy()
   words = text.words().list()
