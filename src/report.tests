@@ -137,3 +137,20 @@ test "whatever order runs end in, each failed seed is listed once, beside its ow
 
   expect listed.sorted() == expected.sorted()
 }
+
+test "a measurement that hasn't varied gets a warning, and the same verdict" {
+  outcomes = [values([1.0, 0.0, 3.0]), values([1.2, 0.0, 3.0])]
+  expect full(study_with("min-runs 2\nC 125 0.1\nA 125 5\nB 125 0.1", outcomes)) == """
+    Seat  Band  Mean   +/-  Tolerance  Runs needed  Interval
+    A     125   1.10  1.27          5            2  ok
+    B     125      0     0        0.1            2  ok
+    C     125      3     0        0.1            2  ok
+
+    Warning: B 125 and 1 more gave the same value in every run, so their intervals may be too narrow.
+
+    Runs: 2 counted, 0 failed.
+    Most work: A 125.
+    Precise: every interval is within its tolerance at 95% confidence.
+
+    """
+}
