@@ -154,3 +154,36 @@ test "a measurement that hasn't varied gets a warning, and the same verdict" {
 
     """
 }
+
+test "the report warns of just the measurements whose counted values are all the same" (
+  runs: [[Bool; 4]; 3],
+) {
+  // These are in character order, which the plan's lines aren't.
+  names: List<Text> = ["A 1000", "A 125", "B 125", "a 125"]
+  counted = runs[..each(0..=3)]
+  var study = study_with(
+    names.reversed().map(name => "{name} 1\n").join(""),
+    counted.map(run => values(run.map(is_high => if is_high { 1.0 } else { 0.0 }))),
+  )
+
+  // This one is waiting for an earlier seed, so it's in no interval.
+  study.record(Run { seed: 9, took_ms: 0, outcome: values([7.0, 7.0, 7.0, 7.0]) })
+
+  var same = List<Text>()
+  for index, name in names {
+    if counted.all(run => run[index] == counted[0][index]) { same.push(name) }
+  }
+
+  warning: Text = match same {
+    _ if counted.size < 2 => ""
+    [] => ""
+    [_, _, _, _] =>
+      "Warning: every run gave the same values. Check that the simulator uses its seed.\n\n"
+    [name] =>
+      "Warning: {name} gave the same value in every run, so its interval may be too narrow.\n\n"
+    [name, ..] => "Warning: {name} and {same.size - 1} more gave the same value in every run, so their intervals may be too narrow.\n\n"
+  }
+
+  text = full(study)
+  expect text.contains("\n\n{warning}Runs: ") and text.count("Warning") == warning.count("Warning")
+}
