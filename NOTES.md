@@ -2,7 +2,6 @@
 
 ## Open questions about the spec
 - **Should a changed simulator or input file stop a study from resuming?** Only a changed command does. Ten runs on a hall with an echo of 1 s and ten after it was edited to 2 s gave "Precise", with 1.53 ± 0.23 and no warning. The plan could name files whose checksums have to stay the same.
-- **Should one measurement that has never varied get a warning?** There's one only if none has. A value that's 1 in one run of twenty, and otherwise 0, was called precise at 0 ± 0 after ten runs. A warning for each would also name the measurements that really are fixed.
 - **How long should a run's result wait for a signal?** A shutdown may reach the simulator before this program. A failure waits 0.1 s, so rule 5 can still be broken if the signal comes later than that, or the program is suspended just then. A success doesn't wait, so a simulator that answers SIGTERM by printing its values so far and exiting with 0 could get a short run counted. Longer waits would slow down quick runs.
 
 ## Rules that must always hold
@@ -34,7 +33,8 @@
 - Possible bias leaves out the runs after an unfinished seed, as the means do. So it's 0 if every failure is among those.
 - After SIGINT, SIGTERM or SIGHUP the program prints the table so far, and then ends by that signal.
 - A simulator that can't be started ends the program with 2, and uses up no seed. The runs in progress are stopped at once, and done again on resuming.
-- A command with no `{seed}` is refused, and a study whose runs all gave the same values gets a warning.
+- A command with no `{seed}` is refused.
+- Once two runs have counted, a warning names the first measurement that has never varied, by character order of `SEAT BAND`, and says how many more haven't. If none has varied, it says to check the seed instead. Neither changes the verdict or the exit code.
 - Resuming replaces the journal with a fresh copy, so it needs room for one, and the right to write in its folder.
 - Only one process runs a study at a time, and a second is refused at once.
 - A torn last line of the journal is dropped, and its seed is run again. Any damage to that line alone looks the same, and is treated the same. So does an end that was cut off or overwritten with zeros, however many runs it held. Other damage, two runs on one line or a repeated seed is refused with the first such line's number, and the file isn't changed. That includes two broken lines at the end, even if a power cut made them from one run, and they then have to be deleted by hand. A file that isn't a journal, even an empty one, is left alone.

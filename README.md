@@ -54,7 +54,7 @@ The exit code is 0 if the study is precise, 1 if it isn't yet, and 2 if somethin
 
 When you resume, you may change the options, the tolerances, the confidence and the minimum. A change to the command, the list of measurements or the first seed is refused. **A change to the simulator or its input files isn't noticed,** so use a new journal then.
 
-In the table, *Runs needed* is how many runs that measurement's tolerance takes, going by how its values have varied. *Possible bias* is how far the mean would move if the failed runs had all given the most extreme value seen. It's a guide and not a bound.
+In the table, *Runs needed* is how many runs that measurement's tolerance takes, going by how its values have varied. *Possible bias* is how far the mean would move if the failed runs had all given the most extreme value seen. It's a guide and not a bound. A measurement that gave the same value in every run shows +/- 0, and gets a warning, since a rare value may be still to come.
 
 ## What's proved, and what's tested
 
@@ -72,7 +72,7 @@ Checked on every call: a run that's about to be saved has an unused seed, and ei
 
 Only tested:
 - The loop around the proved parts: that each run that ends is recorded, that a study goes on until it's precise or its budget ends, and that a shutdown fails no run.
-- The statistics, against published t tables and the textbook's formulas, and a study of 16,000 measurements against Python's results. The forecast and the possible bias are tested too.
+- The statistics, against published t tables and the textbook's formulas, and a study of 16,000 measurements against Python's results. The forecast, the possible bias and the warning about values that never varied are tested too.
 - Resuming after simulated kills, power cuts and full disks, several copies starting at once, and a report while a run is being saved.
 - Damaged journals: a last line that's cut anywhere, a wrong byte anywhere in the runs, and several damaged lines at the end.
 - Time limits and the time budget, including while other runs are failing.

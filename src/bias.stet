@@ -3,6 +3,8 @@
 // A run may fail because of the very thing that's measured, as when a long echo takes too long to
 // trace. More runs don't shrink that error, and nothing shows how large it is, so any failure gets
 // the warning.
+import printf
+import ./estimate { Estimate }
 import ./study { Study }
 
 pub const headline = "Warning: failed runs could bias the answer."
@@ -61,9 +63,23 @@ fn details(study: Study) -> Text {
   text
 }
 
-pub const same_values_warning =
-  "Warning: every run gave the same values. Check that the simulator uses its seed."
+// A measurement that hasn't varied has a margin of 0, though a rare value may be still to come.
+pub fn same_value_warning(study: Study) -> Text? {
+  if study.counted.size < 2 { return none }
+  if ignores_seed(study) {
+    return "Warning: every run gave the same values. Check that the simulator uses its seed."
+  }
 
-pub fn ignores_seed(study: Study) -> Bool {
-  study.counted.size >= 2 and study.estimates.all(estimate => estimate.lowest == estimate.highest)
+  first = try study.estimates.find_where(is_constant)
+  name = printf.replace_control_chars(study.plan.targets[first].name())
+  match study.estimates.count(is_constant) - 1 {
+    0 => "Warning: {name} gave the same value in every run, so its interval may be too narrow."
+    others => "Warning: {name} and {others} more gave the same value in every run, so their intervals may be too narrow."
+  }
 }
+
+fn ignores_seed(study: Study) -> Bool {
+  study.counted.size >= 2 and study.estimates.all(is_constant)
+}
+
+fn is_constant(estimate: Estimate) -> Bool { estimate.lowest == estimate.highest }

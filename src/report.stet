@@ -16,7 +16,7 @@ pub fn full(study: Study) -> Text {
   rows = hardest_first(study)
   var text = unicode.format_table(grid(study, rows), alignments) + "\n"
   if not study.failures.is_empty() { text.add("{failed_runs(study)}\n{bias.warning(study)}\n") }
-  if bias.ignores_seed(study) { text.add("{bias.same_values_warning}\n\n") }
+  if bias.same_value_warning(study) is some(warning) { text.add("{warning}\n\n") }
   text + conclusion(study, rows[0])
 }
 
