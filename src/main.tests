@@ -271,6 +271,19 @@ test "a script that exits with 0 just before a shutdown reaches us isn't a faile
   })
 }
 
+test "a simulator that answers a shutdown with its values so far isn't counted" {
+  with_simulator(() => {
+    script_seed(1, Script { steps: [:sleep(10s), :stdout("A1 125 1000\nA1 250 1000\n")] })
+    process = start_command(run_line(""))
+    wait(10050ms)
+    process.signal(:term)
+    expect process.wait_for_exit(5s) == 143 and process.stdout().contains("0 counted, 0 failed")
+
+    slow_seed(1, 10s)
+    expect run().stdout.contains("A1    125    0.571") and seeds_started() == "1 1 2 3 4 5 6 7"
+  })
+}
+
 test "whatever a shutdown leaves of a run's output and exit code, its seed still gets to count" (
   code: u8,
   printed: u8,
