@@ -465,3 +465,24 @@ test "a shutdown that ends many runs fails none of them, even as the time budget
     expect show().stdout.contains("Failed runs:\n  seed 1: exit code 1\n\n")
   })
 }
+
+type Lead = u8 where it <= 9
+
+test "however runs end, a shutdown leaves out those from its last 0.1 s, and keeps the early ones" (
+  runs: [(Lead, Bool, Bool); 4],
+) {
+  with_timed_simulator(() => {
+    for index, (lead, is_early, crashes) in runs {
+      latest = if is_early { 800ms } else { 1s }
+      ends_after(index + 1, latest - 10ms * Int(lead), code: if crashes { 1 } else { 0 })
+    }
+
+    process = start_command(run_line("--jobs 4 --max-runs 4 --max-time {each("1h", "970ms")}"))
+    wait(1s)
+    process.signal(:term)
+    expect process.wait_for_exit(5s) is not none
+
+    study = journal.read("runs", plan.parse(plan_text))
+    for index, (_, is_early, _) in runs { expect study.is_fresh(index + 1) == not is_early }
+  })
+}
