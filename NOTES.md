@@ -2,7 +2,6 @@
 
 ## Open questions about the spec
 - **Should a changed simulator or input file stop a study from resuming?** Only a changed command does. Ten runs on a hall with an echo of 1 s and ten after it was edited to 2 s gave "Precise", with 1.53 ± 0.23 and no warning. The plan could name files whose checksums have to stay the same.
-- **How long should a run's result wait for a signal?** A shutdown may reach the simulator before this program. A failure waits 0.1 s, so rule 5 can still be broken if the signal comes later than that, or the program is suspended just then. A success doesn't wait, so a simulator that answers SIGTERM by printing its values so far and exiting with 0 could get a short run counted. Longer waits would slow down quick runs.
 
 ## Rules that must always hold
 1. No seed is counted twice, even after a restart.
@@ -13,6 +12,7 @@
 6. Quick runs don't crowd out slow ones: a run counts only once every earlier seed has finished.
 7. A run that passes its time limit is stopped, and no simulator process outlives the program.
 8. Unless it's interrupted or something goes wrong, a study ends only when it's precise or its budget has ended.
+9. A run that a shutdown cut short is neither counted nor failed, if the program gets the signal within 0.1 s.
 
 ## Other rules
 - Fresh seeds are those that the study hasn't used, in order, so that any run can be repeated by hand. That relies on the simulator giving independent results for neighboring seeds.
@@ -28,11 +28,11 @@
 - Time limits are checked after each run that's started or saved, so a stop can be late by one such step. A run that has ended by then isn't failed for it.
 - When the program is held up, as by Ctrl-Z, a stalled disk or a standard error that nobody reads, only the first half second counts toward a run's time limit. All of it counts toward `--max-time`. So during Ctrl-Z nothing stops a run, and one that goes over its limit then may count.
 - Runs that are in progress when the study is precise, the time budget ends or a signal arrives are stopped and not saved. Their seeds are used on resuming. Runs that had already ended are still saved, except after a signal.
-- A shutdown may reach the simulator first, so a failure is saved only if no signal follows within 0.1 s. Its job is idle for that long.
+- A shutdown may reach the simulator first, so a run is saved only if no signal follows within 0.1 s, whether it succeeded or failed. Its job is idle for that long. If the signal comes later, the run is taken as it ended, despite rule 5.
 - With several jobs, a study may count some more runs than it needed, since all the runs that were waiting for a slow one count when it ends. So do any that ended at about the same time, and if those widen an interval again, the study goes on.
 - Possible bias leaves out the runs after an unfinished seed, as the means do. So it's 0 if every failure is among those.
 - After SIGINT, SIGTERM or SIGHUP the program prints the table so far, and then ends by that signal.
-- A simulator that can't be started ends the program with 2, and uses up no seed. The runs in progress are stopped at once, and done again on resuming.
+- A simulator that can't be started ends the program with 2, and uses up no seed. The runs in progress are stopped at once, and done again on resuming. Those that were waiting out their 0.1 s are still saved.
 - A command with no `{seed}` is refused.
 - Once two runs have counted, a warning names the first measurement that has never varied, by character order of `SEAT BAND`, and says how many more haven't. If none has varied, it says to check the seed instead. Neither changes the verdict or the exit code.
 - Resuming replaces the journal with a fresh copy, so it needs room for one, and the right to write in its folder.

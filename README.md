@@ -31,6 +31,8 @@ Each finished run is saved in the journal. After Ctrl-C, a kill or a power cut, 
 
 The exit code is 0 if the study is precise, 1 if it isn't yet, and 2 if something went wrong.
 
+A shutdown may reach the simulator before this program, so a run is saved only if no signal follows within 0.1 s of its end. That adds 0.1 s to each run. **If the signal comes later than that,** a run that was cut short is counted or failed like any other.
+
 ## Your own study
 
 **The simulator** and its arguments come last, with `{seed}` wherever the seed goes. It has to print a line `SEAT BAND VALUE` for each measurement, and exit with 0. Other lines are ignored.
@@ -71,7 +73,7 @@ Proved, and where each proof stops:
 Checked on every call: a run that's about to be saved has an unused seed, and either a failure or the right number of values. So does each run that's read back, whose checksum also has to match.
 
 Only tested:
-- The loop around the proved parts: that each run that ends is recorded, that a study goes on until it's precise or its budget ends, and that a shutdown fails no run.
+- The loop around the proved parts: that each run that ends is recorded, that a study goes on until it's precise or its budget ends, and that a shutdown neither counts nor fails a run that it cut short.
 - The statistics, against published t tables and the textbook's formulas, and a study of 16,000 measurements against Python's results. The forecast, the possible bias and the warning about values that never varied are tested too.
 - Resuming after simulated kills, power cuts and full disks, several copies starting at once, and a report while a run is being saved.
 - Damaged journals: a last line that's cut anywhere, a wrong byte anywhere in the runs, and several damaged lines at the end.

@@ -454,6 +454,14 @@ test "runs that end just before the time budget does are still saved" {
   })
 }
 
+test "a run that has ended is still saved when the next can't start" {
+  with_simulator(() => {
+    slow_seed(2, 10050ms)
+    script_seed(3, Script { runnable: false })
+    expect run("--jobs 2").exit_code == 2 and show().stdout.contains("Runs: 2 counted, 0 failed.")
+  })
+}
+
 test "a shutdown that ends many runs fails none of them, even as the time budget ends" {
   with_timed_simulator(() => {
     ends_after(1, 800ms, code: 1)  // This one crashes by itself.

@@ -1,6 +1,8 @@
 // The loop that keeps the simulator busy until the study is precise or the budget ends.
+import io
 import system
 import tasks
+import ./backlog { Backlog }
 import ./journal { Journal }
 import ./outcome { Run }
 import ./report
@@ -13,76 +15,64 @@ pub type Positive = Int where it >= 1
 // `max_time` starts again at each restart.
 pub data Budget { jobs: Positive, max_runs: Positive, max_time: Duration }
 
-// A shutdown or a batch system signals every process, and the simulator may die a moment before
-// this one hears of it. That can look like any failure, since a script around it may still exit
-// with 0. So a failure is believed only if no signal follows within this time.
-const signal_lag = 100ms
-
-// A run that has ended, and may be saved once it's due. Until then it still takes up its job.
-data Unsaved { run: Run, due: MonotonicTime }
-
-fn Unsaved.new(take run: Run) -> Unsaved {
-  lag = if run.outcome is :failed(_) { signal_lag } else { 0s }
-  Unsaved { run, due: Clock.monotonic() + lag }
-}
-
 // Also returns when the task is canceled. The runs that are then unsaved leave no trace.
 pub fn run(edit journal: Journal, setup: Setup, budget: Budget) {
-  var simulator = Simulator(setup), progress = Progress { jobs: budget.jobs }
+  var simulator = Simulator(setup), backlog = Backlog(), progress = Progress { jobs: budget.jobs }
   if journal.study.finished_count() > 0 { progress.show(journal.study) }
-  backlog = repeat(edit journal, edit simulator, edit progress, budget) catch e {
+  repeat(edit journal, edit simulator, edit backlog, edit progress, budget) catch e {
     simulator.stop()
+
+    // Unless the trouble is with the journal, the runs that had ended can still be saved.
+    if e is not io.Error(_) { save_all(edit journal, edit progress, edit backlog) }
     fail e
   }
 
   simulator.stop()
-  for unsaved in backlog {
-    _ = tasks.sleep(max(unsaved.due - Clock.monotonic(), 0s))
-    if tasks.is_canceled() { return }
-    save(edit journal, edit progress, unsaved.run)
-  }
+  save_all(edit journal, edit progress, edit backlog)
 }
 
-// Returns the runs that had ended, and weren't yet saved, when time ran out or a signal came.
-//
 // Time limits are only enforced in `simulator.wait`. So each turn saves or starts at most one run
-// before it gets there, and waits for nothing else.
+// before it gets there, and waits no more than a moment for anything else.
 fn repeat(
   edit journal: Journal,
   edit simulator: Simulator,
+  edit backlog: Backlog,
   edit progress: Progress,
   budget: Budget,
-) -> Deque<Unsaved> {
+) {
   deadline = Clock.monotonic() + budget.max_time
   first_seed = Int(journal.study.plan.first_seed)
-  var next_seed = journal.study.first_unfinished, backlog = Deque<Unsaved>()
+  var next_seed = journal.study.first_unfinished
   while tasks.yield_now() and Clock.monotonic() < deadline {
     // An unsaved run may widen an interval again, so a precise study waits for those.
     is_precise = journal.study.is_precise()
-    if is_precise and backlog.is_empty() { break }
+    if is_precise and backlog.count() == 0 { break }
 
     while not journal.study.is_fresh(next_seed) { next_seed += 1 }
-    busy_jobs = simulator.running_count() + backlog.size
+
+    // A run keeps its job until it's saved, so that one job never starts a run that isn't needed.
+    busy_jobs = simulator.running_count() + backlog.count()
     var idle_time = 0s
-    if backlog.first() is some(oldest) and oldest.due <= Clock.monotonic() {
-      save(edit journal, edit progress, oldest.run)
-      _ = backlog.pop_front()
+    if backlog.next_due() is some(due) and due <= Clock.monotonic() {
+      save(edit journal, edit progress, backlog.next() else break)
     } else if not is_precise
         and busy_jobs < budget.jobs
         and next_seed - first_seed < budget.max_runs {
       simulator.start(next_seed, journal.study.plan.targets)
       next_seed += 1
     } else if busy_jobs > 0 {
-      idle_time = min(deadline, backlog.first()?.due else deadline) - Clock.monotonic()
+      idle_time = min(deadline, backlog.next_due() else deadline) - Clock.monotonic()
     } else {
       break
     }
 
     tasks.limit_waits(idle_time, () => simulator.wait())
-    while simulator.next_finished() is some(run) { backlog.push_back(Unsaved(run)) }
+    while simulator.next_finished() is some(run) { backlog.add(run) }
   }
+}
 
-  backlog
+fn save_all(edit journal: Journal, edit progress: Progress, edit backlog: Backlog) {
+  while backlog.next() is some(run) { save(edit journal, edit progress, run) }
 }
 
 fn save(edit journal: Journal, edit progress: Progress, run: Run) {
