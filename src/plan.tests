@@ -60,3 +60,23 @@ test "whatever follows a setting's name, the line is that setting or is refused 
 test "a setting's name may be a band, or part of a seat" {
   expect parse("confidence2 min-runs 1").targets[0].name() == "confidence2 min-runs"
 }
+
+test "an input file's path is the rest of its line, up to any comment" {
+  path = each("hall.txt", "main  hall\t2.txt", "../C#4 é", "/halls/input-file", "125 5", "= 20")
+  plan = parse("A1 125 1\n\tinput-file  {path}{each("", " \r\n", "  # the model", "\t#")}")
+  expect plan.input_files == [path] and plan.targets.size == 1
+}
+
+test "a plan may name any number of input files, in any order, but each just once" {
+  expect parse("A1 125 1").input_files.is_empty()
+  expect parse("input-file a c\nA1 125 1\ninput-file a b").input_files == ["a b", "a c"]
+  expect parse("input-file a b\ninput-file c\ninput-file  a b # again") fails :line(3, :repeated)
+}
+
+test "an input file has to have a path" {
+  expect parse("A1 125 1\ninput-file{each("", " ", " # hall.txt", "=hall.txt")}") fails :line(
+    2,
+    :unknown_line,
+  )
+  expect parse("A1 125 1\ninput-file a\u{0}b") fails :line(2, :bad_input_file)
+}
