@@ -494,3 +494,33 @@ test "however runs end, a shutdown leaves out those from its last 0.1 s, and kee
     for index, (_, is_early, _) in runs { expect study.is_fresh(index + 1) == not is_early }
   })
 }
+
+const hall_plan = "input-file main hall.txt  # the model\n{plan_text}"
+
+fn changed(name: Str) -> CommandResult {
+  refusal(
+    "{name} has changed since this study began. Put it back to resume, or name another journal"
+  )
+}
+
+test "a study doesn't resume on another hall, and does once the old one is back" {
+  with_simulator(() => {
+    for seed, value in ["1.0", "1.2", "1.1"] {
+      script_seed(seed + 1, Script { steps: [:stdout("A 125 {value}\n")] })
+    }
+
+    write_file("plan", "min-runs 2\ninput-file main hall.txt  # the model\nA 125 5\n")
+    write_file("main hall.txt", "absorption 0.30\n")
+    first = run()
+    expect first.exit_code == 0 and first.stdout.contains("A     125   1.10  1.27  ")
+
+    write_file("plan", "min-runs 3\ninput-file main hall.txt  # the model\nA 125 5\n")
+    write_file("main hall.txt", "absorption 0.15\n")
+    expect run() == changed("main hall.txt")
+
+    write_file("main hall.txt", "absorption 0.30\n")
+    resumed = run()
+    expect resumed.exit_code == 0 and resumed.stdout.contains("A     125   1.100  0.248  ")
+    expect resumed.stdout.contains("Runs: 3 counted, 0 failed.") and seeds_started() == "1 2 3"
+  })
+}
