@@ -4,7 +4,8 @@ import sim
 import tasks
 import unix { SignalKind }
 import server/scenarios {
-  CommandResult, read_file, run_command, set_disk_fault, start_command, wait, write_file,
+  CommandResult, read_file, remove_file, run_command, set_disk_fault, start_command, wait,
+  write_file,
 }
 
 with scenarios
@@ -495,8 +496,6 @@ test "however runs end, a shutdown leaves out those from its last 0.1 s, and kee
   })
 }
 
-const hall_plan = "input-file main hall.txt  # the model\n{plan_text}"
-
 fn changed(name: Str) -> CommandResult {
   refusal(
     "{name} has changed since this study began. Put it back to resume, or name another journal"
@@ -522,5 +521,50 @@ test "a study doesn't resume on another hall, and does once the old one is back"
     resumed = run()
     expect resumed.exit_code == 0 and resumed.stdout.contains("A     125   1.100  0.248  ")
     expect resumed.stdout.contains("Runs: 3 counted, 0 failed.") and seeds_started() == "1 2 3"
+  })
+}
+
+// Two of these are the same size, and differ only in their last byte.
+type Contents = missing | empty | first | second
+
+const input_names: List<Text> = ["hall", "../seats"]
+
+fn plan_with(names: [Text]) -> Text {
+  plan_text + names.map(name => "input-file {name}\n").join("")
+}
+
+fn set_contents(name: Str, contents: Contents) {
+  write_file(name, if contents is :empty { "" } else { "absorption 0.{Int(contents)}" })
+  if contents is :missing { remove_file(name) }
+}
+
+test "whatever the input files go through, a study runs just when they hold what it began with" (
+  history: [[Contents; 2]; 4],
+) {
+  with_simulator(() => {
+    var began_with: [Contents; 2]? = none
+    for index, now in history {
+      // The files are written afresh, and the plan names them in another order each time.
+      for at, name in input_names { set_contents(name, now[at]) }
+      write_file(
+        "plan",
+        plan_with(if index % 2 == 0 { input_names } else { input_names.reversed() }),
+      )
+      if not now.has(:missing) { began_with = began_with else now }
+
+      (saved, started) = (read_file("runs"), Exec.calls.size)
+      result = run("--max-runs {started + 1}")
+      if began_with == now {
+        expect result.stdout.contains("Runs: {started + 1} counted, 0 failed.")
+        continue
+      }
+
+      expect result.exit_code == 2 and result.stdout.is_empty()
+      expect read_file("runs") == saved and Exec.calls.size == started
+      expect [0, 1].any(at => {
+        is_wrong = now[at] is :missing or (began_with is some(first) and now[at] != first[at])
+        is_wrong and result.stderr.contains(input_names[at])
+      })
+    }
   })
 }
