@@ -1,7 +1,7 @@
 # Notes
 
 ## Open questions about the spec
-- **Should a changed simulator or input file stop a study from resuming?** Only a changed command does. Ten runs on a hall with an echo of 1 s and ten after it was edited to 2 s gave "Precise", with 1.53 ± 0.23 and no warning. The plan could name files whose checksums have to stay the same.
+None.
 
 ## Rules that must always hold
 1. No seed is counted twice, even after a restart.
@@ -21,6 +21,8 @@
 - A study stops as soon as it looks precise, so its intervals miss more often than the confidence says. In a model at 95%, 5 to 7% missed with normal values and 10 to 14% with skewed (exponential) ones, or up to 11% and 25% with `min-runs 2`.
 - Failed runs don't keep a study from being precise. The verdict says that runs failed, but the exit code is 0, however many did.
 - A plan line whose first word is a setting's name is never a measurement, and is refused with its number if it's malformed. A seat may have a longer name, such as `confidence2`.
+- Input files go by their paths as the plan spells them, so `./a` isn't `a`. Each has to be a regular file, or a link to one. A folder, a pipe or a device counts as unreadable.
+- `report` reads no input file, but refuses a plan with another set of paths. A journal from before there were input files is a study that names none.
 - A run also fails if it prints a requested measurement twice, or follows its seat and band with anything but one number of size at most 1e300. Lines of over 64 KiB are ignored, and so is one byte-order mark at the very start of the output.
 - A failed seed is never tried again, even with a longer `--timeout`.
 - A run that's stopped gets SIGTERM, and SIGKILL two seconds later. One that leaves a process running for over a second after it exits fails, and that process is killed.

@@ -44,6 +44,7 @@ A shutdown may reach the simulator before this program, so a run is saved only i
 | `min-runs 20` | 10 | Runs that have to count before the study can be precise. At least 2 |
 | `confidence 99%` | 95% | For each interval by itself, from 50% to 99.9999% |
 | `first-seed 5000` | 1 | The seeds go up from here |
+| `input-file main hall.txt` | none | A file that has to stay the same. Give a line for each. The path is the rest of the line, and is relative to the folder that you run in |
 
 **The options** go before the simulator:
 
@@ -54,7 +55,9 @@ A shutdown may reach the simulator before this program, so a run is saved only i
 | `--max-time 8h` | none | The budget of time, which starts again when you resume |
 | `--jobs 4` | 1 | How many runs to do at once |
 
-When you resume, you may change the options, the tolerances, the confidence and the minimum. A change to the command, the list of measurements or the first seed is refused. **A change to the simulator or its input files isn't noticed,** so use a new journal then.
+When you resume, you may change the options, the tolerances, the confidence and the minimum. A change to the command, the list of measurements, the set of input files or the first seed is refused.
+
+A study belongs to what its input files held when it began, whatever their dates. If one differs or can't be read, `run` names it and exits with 2. Put the old contents back to resume. **A change to a file that the plan doesn't name isn't noticed,** so name the simulator too if you may edit it.
 
 In the table, *Runs needed* is how many runs that measurement's tolerance takes, going by how its values have varied. *Possible bias* is how far the mean would move if the failed runs had all given the most extreme value seen. It's a guide and not a bound. A measurement that gave the same value in every run shows +/- 0, and gets a warning, since a rare value may be still to come.
 

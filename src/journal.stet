@@ -6,12 +6,20 @@ import crc
 import file_details
 import io
 import json { Json }
+import ./inputs { BadInput }
 import ./outcome { Run }
 import ./plan { Plan }
 import ./study { Study }
 
 // What has to stay the same for old and new runs to belong together.
-data Header { command: List<Text>, first_seed: u32, measurements: List<Text> }
+data Header {
+  command: List<Text>,
+  first_seed: u32,
+  measurements: List<Text>,
+  // The SHA-256 of each input file, by its path.
+  input_files: Map<Text, Text> = Map(),
+}
+
 Header is Json { is_saved = true }
 
 pub type Unusable =
@@ -20,28 +28,42 @@ pub type Unusable =
   | other_command(List<Text>)
   | other_first_seed(u32)
   | other_measurements
+  | other_input_files(List<Text>)
   | damaged(line: Int)
   | unexpected_run(line: Int, seed: Int)
 
 // A study that's open for more runs. No other process can add to it until this is dropped.
 pub type Journal { pub readonly study: Study, log: io.Appender }
 
-// Resumes the study at `path`, or begins one if there's no such file.
-pub fn open(path: Path, plan: Plan, command: [Text]) -> Journal {
+// Resumes the study at `path`, or begins one if there's no such file. `digests` has what each of
+// the plan's input files holds now.
+pub fn open(path: Path, plan: Plan, command: [Text], digests: Map<Text, Text> = Map()) -> Journal {
+  require digests.keys() == plan.input_files
+
   // A link may lead to a file that isn't there yet.
   target = file_details.resolve_link(path)
   if not io.exists(target) {
-    header = Header { command, first_seed: plan.first_seed, measurements: names_in(plan) }
+    header = Header {
+      command,
+      first_seed: plan.first_seed,
+      measurements: names_in(plan),
+      input_files: digests,
+    }
+
     io.save_new(target, line_for(json.encode(header))) catch io.Error { reason: :exists, .. } {}
   }
 
-  resume(path, plan, command) catch io.Error { reason: :busy, .. } { fail Unusable.in_use }
+  resume(path, plan, command, digests) catch io.Error { reason: :busy, .. } { fail Unusable.in_use }
 }
 
-fn resume(path: Path, plan: Plan, command: [Text]) -> Journal {
+fn resume(path: Path, plan: Plan, command: [Text], digests: Map<Text, Text>) -> Journal {
   found = io.open_appender(path, wait: 0s)
   Contents { header, study, end } = replay(found.file, plan)
   if header.command != command { fail Unusable.other_command(header.command) }
+  for name, digest in header.input_files {
+    if digests.get(name) != digest { fail BadInput.changed(name) }
+  }
+
   if end < found.size {
     Log.line("the journal's last run wasn't saved whole, so it will be run again")
   } else if study.finished_count() == 0 {
@@ -91,6 +113,8 @@ fn replay(file: io.File, plan: Plan) -> Contents {
   header = json.decode_saved<Header>(first_line) catch _ { fail Unusable.not_a_journal }
   if header.measurements != names_in(plan) { fail Unusable.other_measurements }
   if header.first_seed != plan.first_seed { fail Unusable.other_first_seed(header.first_seed) }
+  input_files = header.input_files.keys().sorted()
+  if input_files != plan.input_files { fail Unusable.other_input_files(input_files) }
 
   var study = Study(plan), line_number = 2
   loop {

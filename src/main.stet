@@ -1,9 +1,11 @@
 // The command line, and the messages and exit codes that go with it.
 import cli
 import io
+import settings
 import shlex
 import sockets
 import system
+import ./inputs { BadInput, Inputs }
 import ./journal { Unusable }
 import ./plan { InvalidPlan, Plan }
 import ./report
@@ -84,7 +86,7 @@ fn run_study(options: RunOptions) -> u8 fails Trouble {
     }
   }
 
-  plan = read_plan(options.plan.path())
+  (plan, input_paths) = load_plan()
   budget = Budget {
     jobs: options.jobs,
     max_runs: options.max_runs,
@@ -94,7 +96,8 @@ fn run_study(options: RunOptions) -> u8 fails Trouble {
   {
     // This comes first, so that a mistyped name doesn't begin a study that's tied to it.
     setup.check_exists()
-    var journal = journal.open(options.journal.path(), plan, setup.words())
+    inputs = Inputs.read(input_paths)
+    var journal = journal.open(options.journal.path(), plan, setup.words(), inputs.digests)
     (_, received) = sockets.until_signal([:int, :term, :hup], time_to_stop, () => {
       runner.run(edit journal, setup, budget)
     })
@@ -107,6 +110,7 @@ fn run_study(options: RunOptions) -> u8 fails Trouble {
       CannotRun(cannot) => Trouble {
         message: "can't run {options.program.text()}: {cannot.reason}",
       }
+      BadInput(bad) => input_trouble(bad)
       Unusable(why) => journal_trouble(options.journal.text(), why)
       io.Error(error) => file_trouble(error)
     }
@@ -133,8 +137,27 @@ fn print_report(study: Study) -> u8 {
   if study.is_precise() { Exit.precise.code } else { Exit.not_precise.code }
 }
 
+// Reads `run`'s plan as a config, which lets the program read the input files that it names.
+fn load_plan() -> (Plan, Map<Text, Path>) fails Trouble {
+  settings.load(() => {
+    action = cli.given<Action>() catch _ { panic("main has read the command line") }
+    :run(options) = action else panic("only `run` loads its plan")
+    path = options.plan.path()
+    bytes = settings.read_file(path) catch e { fail file_trouble(e) }
+    plan = parse_plan(bytes.utf8() else fail file_trouble(io.error(path, :not_utf8)))
+    paths = Map.of(plan.input_files, name => {
+      (name, Path.read(name) else fail input_trouble(:unreadable(name, :invalid)))
+    })
+
+    (plan, paths)
+  })
+}
+
 fn read_plan(path: Path) -> Plan fails Trouble {
-  text = io.read_text(path) catch e { fail file_trouble(e) }
+  parse_plan(io.read_text(path) catch e { fail file_trouble(e) })
+}
+
+fn parse_plan(text: Str) -> Plan fails Trouble {
   plan.parse(text) catch e {
     fail Trouble {
       message: match e {
@@ -147,6 +170,16 @@ fn read_plan(path: Path) -> Plan fails Trouble {
 
 fn file_trouble(error: io.Error) -> Trouble { Trouble { message: "{error.unquoted()}" } }
 
+fn input_trouble(bad: BadInput) -> Trouble {
+  Trouble {
+    message: match bad {
+      :changed(name) =>
+        "{name} has changed since this study began. Put it back to resume, or name another journal"
+      :unreadable(name, reason) => "can't read the input file {name}: {reason}"
+    },
+  }
+}
+
 fn journal_trouble(name: Str, why: Unusable) -> Trouble {
   start_over = "To begin a new study, name another journal"
   problem = match why {
@@ -155,6 +188,8 @@ fn journal_trouble(name: Str, why: Unusable) -> Trouble {
     :other_command(words) => "this study's command is {shlex.join(words)}. {start_over}"
     :other_first_seed(seed) => "this study's first seed is {seed}. {start_over}"
     :other_measurements => "this study has other measurements than the plan. {start_over}"
+    :other_input_files([]) => "this study began with no input files. {start_over}"
+    :other_input_files(names) => "this study's input files are {shlex.join(names)}. {start_over}"
     :damaged(line) => "line {line} is damaged. Delete it, and its seed will be run again"
     :unexpected_run(line, seed) =>
       "line {line} repeats seed {seed} or is from another study. Delete that line"

@@ -568,3 +568,71 @@ test "whatever the input files go through, a study runs just when they hold what
     }
   })
 }
+
+test "a study and its report are refused if the plan names another set of input files" {
+  with_simulator(() => {
+    for name in ["a", "b c", "d"] { write_file(name, "the same") }
+    write_file("plan", plan_with(["b c", "a"]))
+    _ = run("--max-runs 1")
+    saved = read_file("runs")
+
+    write_file("plan", plan_with(each([], ["a"], ["a", "d"], ["a", "b c", "d"], ["./a", "b c"])))
+    refused = refusal(
+      "runs: this study's input files are a 'b c'. To begin a new study, name another journal"
+    )
+    expect run() == refused and show() == refused and read_file("runs") == saved
+  })
+}
+
+test "an input file that can't be read is named, and only stops `run`" {
+  with_simulator(() => {
+    write_file("hall", "1 s")
+    write_file("plan", plan_with(["hall"]))
+    report = run().stdout
+    remove_file("hall")
+    expect run() == refusal("can't read the input file hall: no such file or folder")
+    expect show() == CommandResult { stdout: report }
+  })
+}
+
+test "a journal with a torn end isn't mended while an input file differs" {
+  with_simulator(() => {
+    write_file("hall", "1 s")
+    write_file("plan", plan_with(["hall"]))
+    _ = run("--max-runs 2")
+    torn = (read_file("runs") else "").trim_suffix("}\n")
+    write_file("runs", torn)
+    write_file("hall", "2 s")
+    expect run() == changed("hall") and read_file("runs") == torn
+  })
+}
+
+test "a journal from before there were input files resumes, if the plan names none" {
+  with_simulator(() => {
+    write_file(
+      "runs",
+      [
+        `10c9ccb5 {"command":["sim","--seed","{seed}"],"first_seed":1,"measurements":["A1 125","A1 250"]}`,
+        `223221fe {"seed":1,"took_ms":1,"outcome":{"measured":[1,2.01]}}`,
+        `a7a636e6 {"seed":2,"took_ms":1,"outcome":{"measured":[0,2.02]}}`,
+      ]
+        .map(line => "{line}\n")
+        .join(""),
+    )
+    write_file("hall", "1 s")
+    write_file("plan", plan_with(["hall"]))
+    expect run() == refusal(
+      "runs: this study began with no input files. To begin a new study, name another journal"
+    )
+
+    write_file("plan", plan_text)
+    expect run().stdout.contains("Runs: 7 counted") and seeds_started() == "3 4 5 6 7"
+  })
+}
+
+test "a plan that isn't text is refused" {
+  with_simulator(() => {
+    write_file("plan", [0xff])
+    expect run().exit_code == 2 and run() == show()
+  })
+}
