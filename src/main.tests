@@ -524,6 +524,31 @@ test "a study doesn't resume on another hall, and does once the old one is back"
   })
 }
 
+test "a hall that's edited during a study stops it, and the run that ends then is done again" {
+  with_simulator(() => {
+    for seed, value in ["1.0", "1.2", "1.1"] {
+      script_seed(seed + 1, Script { steps: [:sleep(10s), :stdout("A 125 {value}\n")] })
+    }
+
+    write_file("plan", "min-runs 3\ninput-file hall.txt  # the model\nA 125 5\n")
+    write_file("hall.txt", "absorption 0.30\n")
+    process = start_command(run_line(""))
+    wait(25s)
+    write_file("hall.txt", "absorption 0.15\n")
+    expect process.wait_for_exit(10s) == 2 and process.stdout().is_empty()
+    expect process.stderr().ends_with(changed("hall.txt").stderr)
+
+    write_file("plan", "min-runs 2\ninput-file hall.txt  # the model\nA 125 5\n")
+    so_far = show()
+    expect so_far.exit_code == 0 and so_far.stdout.contains("A     125   1.10  1.27  ")
+    expect so_far.stdout.contains("Runs: 2 counted, 0 failed.")
+
+    write_file("plan", "min-runs 3\ninput-file hall.txt  # the model\nA 125 5\n")
+    write_file("hall.txt", "absorption 0.30\n")
+    expect run().stdout.contains("Runs: 3 counted, 0 failed.") and seeds_started() == "1 2 3 3"
+  })
+}
+
 // Two of these are the same size, and differ only in their last byte.
 type Contents = missing | empty | first | second
 
