@@ -594,6 +594,45 @@ test "whatever the input files go through, a study runs just when they hold what
   })
 }
 
+// Steps are shorter than the 0.1 s that a run waits to be saved.
+type Step = u8 where it <= 4
+const step_time = 80ms
+
+test "once a run ends while an input file is wrong, only the runs from before that are saved" (
+  runs: [(Step, Bool); 3],
+  wrong: Contents,
+  which: Bool,
+  edited_at: Step,
+  lasts: Step,
+) {
+  with_timed_simulator(() => {
+    write_file("plan", plan_with(input_names))
+    for name in input_names { set_contents(name, :first) }
+    for index, (step, crashes) in runs {
+      ends_after(index + 1, 1020ms + step_time * Int(step), code: if crashes { 1 } else { 0 })
+    }
+
+    name = input_names[Int(which)]
+    process = start_command(run_line("--jobs 3 --max-runs 3"))
+    wait(1s + step_time * Int(edited_at))
+    set_contents(name, wrong)
+    wait(step_time * Int(lasts))
+    set_contents(name, :first)
+    code = process.wait_for_exit(5s)
+
+    spoils_a_run = wrong is not :first and runs.any(run => edited_at <= run.0 < edited_at + lasts)
+    study = journal.read("runs", plan.parse(plan_with(input_names)))
+    for index, (step, _) in runs {
+      expect study.is_fresh(index + 1) == (spoils_a_run and step >= edited_at)
+    }
+
+    if spoils_a_run { expect code == 2 and process.stderr().contains(name) }
+    if wrong is :first { expect code == 1 }
+    expect run("--max-runs 3").exit_code == 1
+    expect journal.read("runs", plan.parse(plan_with(input_names))).finished_count() == 3
+  })
+}
+
 test "a study and its report are refused if the plan names another set of input files" {
   with_simulator(() => {
     for name in ["a", "b c", "d"] { write_file(name, "the same") }
