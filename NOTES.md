@@ -13,6 +13,7 @@ None.
 7. A run that passes its time limit is stopped, and no simulator process outlives the program.
 8. Unless it's interrupted or something goes wrong, a study ends only when it's precise or its budget has ended.
 9. A run that a shutdown cut short is neither counted nor failed, if the program gets the signal within 0.1 s.
+10. No run is saved if a named input file differed, when the run ended, from what the study began with.
 
 ## Other rules
 - Fresh seeds are those that the study hasn't used, in order, so that any run can be repeated by hand. That relies on the simulator giving independent results for neighboring seeds.
@@ -22,6 +23,7 @@ None.
 - Failed runs don't keep a study from being precise. The verdict says that runs failed, but the exit code is 0, however many did.
 - A plan line whose first word is a setting's name is never a measurement, and is refused with its number if it's malformed. A seat may have a longer name, such as `confidence2`.
 - Input files go by their paths as the plan spells them, so `./a` isn't `a`. Each has to be a regular file, or a link to one. A folder, a pipe or a device counts as unreadable.
+- The input files are read whole as soon as a run is seen to end, and once more when the study ends, unless a signal ended it. So an edit stops nothing until the next run ends, and one that's undone between a run's end and that reading is missed, despite rule 10. Runs that had passed their reading are still saved, and no table is printed.
 - `report` reads no input file, but refuses a plan with another set of paths. A journal from before there were input files is a study that names none.
 - A run also fails if it prints a requested measurement twice, or follows its seat and band with anything but one number of size at most 1e300. Lines of over 64 KiB are ignored, and so is one byte-order mark at the very start of the output.
 - A failed seed is never tried again, even with a longer `--timeout`.

@@ -57,7 +57,10 @@ A shutdown may reach the simulator before this program, so a run is saved only i
 
 When you resume, you may change the options, the tolerances, the confidence and the minimum. A change to the command, the list of measurements, the set of input files or the first seed is refused.
 
-A study belongs to what its input files held when it began, whatever their dates. If one differs or can't be read, `run` names it and exits with 2. Put the old contents back to resume. **A change to a file that the plan doesn't name isn't noticed,** so name the simulator too if you may edit it.
+A study belongs to what its input files held when it began, whatever their dates. They're read when `run` starts, whenever a run ends, and at the end, so large ones slow a study down. If one differs or can't be read, that run isn't saved, the others are stopped, and the program names the file and exits with 2. Put the old contents back to resume with the same seeds. These go unnoticed:
+- **An edit that's undone before any run ends,** even if a run read it.
+- An edit that's undone between a run's end and the reading. That's usually a moment, but it's longer with large files or after Ctrl-Z.
+- A change to a file that the plan doesn't name. So name the simulator too, if you may edit it.
 
 In the table, *Runs needed* is how many runs that measurement's tolerance takes, going by how its values have varied. *Possible bias* is how far the mean would move if the failed runs had all given the most extreme value seen. It's a guide and not a bound. A measurement that gave the same value in every run shows +/- 0, and gets a warning, since a rare value may be still to come.
 

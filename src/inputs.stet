@@ -3,6 +3,7 @@ import codec
 import io
 import sha256 { Sha256 }
 import system
+import tasks
 
 // Each file goes by its path as the plan spells it.
 pub type Inputs { paths: Map<Text, Path>, pub readonly digests: Map<Text, Text> }
@@ -15,6 +16,20 @@ pub fn Inputs.read(take paths: Map<Text, Path>) -> Inputs {
   Inputs { paths, digests }
 }
 
+// Reads the files again, and fails unless they hold what they did. Returns false if the task was
+// canceled before that was known.
+pub fn Inputs.check(self) -> Bool {
+  for name, path in @paths {
+    digest = digest_of(name, path) catch e {
+      if tasks.is_canceled() { return false } else { fail e }
+    }
+
+    if digest != @digests[name] { fail BadInput.changed(name) }
+  }
+
+  true
+}
+
 fn digest_of(name: Str, path: Path) -> Text {
   var hash = Sha256()
   {
@@ -22,7 +37,10 @@ fn digest_of(name: Str, path: Path) -> Text {
 
     // Reading a pipe would take its contents from the simulator, and a device may never end.
     if file.stat().kind is not :file { fail file.error(:not_file) }
-    file.read_with(chunk => hash.add(chunk))
+    file.read_with(chunk => {
+      if not tasks.yield_now() { fail file.error(:canceled) }
+      hash.add(chunk)
+    })
   } catch e {
     fail BadInput.unreadable(name, e.reason)
   }

@@ -99,7 +99,7 @@ fn run_study(options: RunOptions) -> u8 fails Trouble {
     inputs = Inputs.read(input_paths)
     var journal = journal.open(options.journal.path(), plan, setup.words(), inputs.digests)
     (_, received) = sockets.until_signal([:int, :term, :hup], time_to_stop, () => {
-      runner.run(edit journal, setup, budget)
+      runner.run(edit journal, setup, inputs, budget)
     })
 
     exit_code = print_report(journal.study)

@@ -633,6 +633,42 @@ test "once a run ends while an input file is wrong, only the runs from before th
   })
 }
 
+test "an edit is reported when the time budget ends, even if no run has ended since" {
+  with_simulator(() => {
+    write_file("hall", "1 s")
+    write_file("plan", plan_with(["hall"]))
+    process = start_command(run_line("--max-time 15s"))
+    wait(12s)
+    write_file("hall", "2 s")
+    expect process.wait_for_exit(5s) == 2 and process.stderr().ends_with(changed("hall").stderr)
+    expect show().stdout.contains("Runs: 1 counted, 0 failed.")
+  })
+}
+
+test "an edit stops the runs in progress, and doesn't fail them or one that runs out of time" {
+  with_simulator(() => {
+    for seed in 2..=3 { slow_seed(seed, 1h) }
+    write_file("hall", "1 s")
+    write_file("plan", plan_with(["hall"]))
+    process = start_command(run_line("--jobs 2 --timeout 1m"))
+    wait(30s)
+    write_file("hall", "2 s")
+    expect process.wait_for_exit(35s) == 2 and Exec.signals.count(sent => sent is :term) == 2
+    expect show().stdout.contains("Runs: 1 counted, 0 failed.")
+  })
+}
+
+test "a signal ends a study with input files as it does any other" {
+  with_simulator(() => {
+    write_file("hall", "1 s")
+    write_file("plan", plan_with(["hall"]))
+    process = start_command(run_line(""))
+    wait(15s)
+    process.signal(:term)
+    expect process.wait_for_exit(5s) == 143 and process.stdout().contains("1 counted, 0 failed")
+  })
+}
+
 test "a study and its report are refused if the plan names another set of input files" {
   with_simulator(() => {
     for name in ["a", "b c", "d"] { write_file(name, "the same") }

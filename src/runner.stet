@@ -3,6 +3,7 @@ import io
 import system
 import tasks
 import ./backlog { Backlog }
+import ./inputs { Inputs }
 import ./journal { Journal }
 import ./outcome { Run }
 import ./report
@@ -16,10 +17,10 @@ pub type Positive = Int where it >= 1
 pub data Budget { jobs: Positive, max_runs: Positive, max_time: Duration }
 
 // Also returns when the task is canceled. The runs that are then unsaved leave no trace.
-pub fn run(edit journal: Journal, setup: Setup, budget: Budget) {
+pub fn run(edit journal: Journal, setup: Setup, inputs: Inputs, budget: Budget) {
   var simulator = Simulator(setup), backlog = Backlog(), progress = Progress { jobs: budget.jobs }
   if journal.study.finished_count() > 0 { progress.show(journal.study) }
-  repeat(edit journal, edit simulator, edit backlog, edit progress, budget) catch e {
+  repeat(edit journal, edit simulator, edit backlog, edit progress, inputs, budget) catch e {
     simulator.stop()
 
     // Unless the trouble is with the journal, the runs that had ended can still be saved.
@@ -29,6 +30,9 @@ pub fn run(edit journal: Journal, setup: Setup, budget: Budget) {
 
   simulator.stop()
   save_all(edit journal, edit progress, edit backlog)
+
+  // An edit is reported even if no run has ended since.
+  _ = inputs.check()
 }
 
 // Time limits are only enforced in `simulator.wait`. So each turn saves or starts at most one run
@@ -38,6 +42,7 @@ fn repeat(
   edit simulator: Simulator,
   edit backlog: Backlog,
   edit progress: Progress,
+  inputs: Inputs,
   budget: Budget,
 ) {
   deadline = Clock.monotonic() + budget.max_time
@@ -67,7 +72,12 @@ fn repeat(
     }
 
     tasks.limit_waits(idle_time, () => simulator.wait())
-    while simulator.next_finished() is some(run) { backlog.add(run) }
+
+    // The files are read at once, since an edit could be undone by the time that a run is due.
+    ended = simulator.finished()
+    if not ended.is_empty() and inputs.check() {
+      for run in ended { backlog.add(run) }
+    }
   }
 }
 

@@ -95,8 +95,9 @@ fn Simulator.time_to_next_check(edit self) -> Duration {
   time
 }
 
-// Takes in the output that has arrived, up to the end of the next run.
-pub fn Simulator.next_finished(edit self) -> Run? {
+// Takes in the output that has arrived, and returns the runs that have ended.
+pub fn Simulator.finished(edit self) -> List<Run> {
+  var runs = List<Run>()
   while @processes.next() is some(event) {
     match event {
       :output(seed, bytes) => @running[seed].readings.add(bytes)
@@ -108,12 +109,12 @@ pub fn Simulator.next_finished(edit self) -> Run? {
       :exited(seed, result) => {
         run = @running.swap_remove(seed) else panic("only a run that was started can end")
         took_ms = (@stopwatch.read() - run.started).ms()
-        if judge(run, result) is some(outcome) { return Run { seed, took_ms, outcome } }
+        if judge(run, result) is some(outcome) { runs.push(Run { seed, took_ms, outcome }) }
       }
     }
   }
 
-  none
+  runs
 }
 
 // Stops the runs in progress, which leaves their seeds unused.

@@ -9,7 +9,7 @@ fn run_once(script: Script, timeout: Duration = 1m) -> Run {
   simulator.start(7, plan.parse("A1 125 1").targets)
   loop {
     simulator.wait()
-    if simulator.next_finished() is some(run) { return run }
+    if simulator.finished() is [run] { return run }
   }
 }
 
