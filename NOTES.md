@@ -29,7 +29,7 @@ None.
 - A failed seed is never tried again, even with a longer `--timeout`.
 - A run that's stopped gets SIGTERM, and SIGKILL two seconds later. One that leaves a process running for over a second after it exits fails, and that process is killed.
 - Each run is watched by a process named stet-exec. If SIGKILL ends both that and the program, the processes that the run started are left running, despite rule 7.
-- Time limits are checked after each run that's started or saved, so a stop can be late by one such step. A run that has ended by then isn't failed for it.
+- Time limits are checked after each run that's started or saved, and while the input files are being read, so a stop can be late by one such step. The time budget also waits for a reading that's under way. A run that has ended by then isn't failed for it.
 - When the program is held up, as by Ctrl-Z, a stalled disk or a standard error that nobody reads, only the first half second counts toward a run's time limit. All of it counts toward `--max-time`. So during Ctrl-Z nothing stops a run, and one that goes over its limit then may count.
 - Runs that are in progress when the study is precise, the time budget ends or a signal arrives are stopped and not saved. Their seeds are used on resuming. Runs that had already ended are still saved, except after a signal.
 - A shutdown may reach the simulator first, so a run is saved only if no signal follows within 0.1 s, whether it succeeded or failed. Its job is idle for that long. If the signal comes later, the run is taken as it ended, despite rule 5.

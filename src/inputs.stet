@@ -12,15 +12,18 @@ pub type BadInput = changed(name: Text) | unreadable(name: Text, reason: system.
 
 pub fn Inputs.read(take paths: Map<Text, Path>) -> Inputs {
   var digests = Map<Text, Text>()
-  for name, path in paths { digests[name] = digest_of(name, path) }
+  for name, path in paths {
+    digests[name] = digest_of(name, path, () => {})
+  }
+
   Inputs { paths, digests }
 }
 
 // Reads the files again, and fails unless they hold what they did. Returns false if the task was
-// canceled before that was known.
-pub fn Inputs.check(self) -> Bool {
+// canceled before that was known. Reading may take long, so `meanwhile` is called as it goes.
+pub fn Inputs.check<E>(self, meanwhile: fn() fails E) -> Bool {
   for name, path in @paths {
-    digest = digest_of(name, path) catch e {
+    digest = digest_of(name, path, meanwhile) catch e {
       if tasks.is_canceled() { return false } else { fail e }
     }
 
@@ -30,7 +33,7 @@ pub fn Inputs.check(self) -> Bool {
   true
 }
 
-fn digest_of(name: Str, path: Path) -> Text {
+fn digest_of<E>(name: Str, path: Path, meanwhile: fn() fails E) -> Text {
   var hash = Sha256()
   {
     file = io.open(path)
@@ -40,8 +43,9 @@ fn digest_of(name: Str, path: Path) -> Text {
     file.read_with(chunk => {
       if not tasks.yield_now() { fail file.error(:canceled) }
       hash.add(chunk)
+      meanwhile()
     })
-  } catch e {
+  } catch io.Error(e) {
     fail BadInput.unreadable(name, e.reason)
   }
 

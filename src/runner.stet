@@ -32,7 +32,7 @@ pub fn run(edit journal: Journal, setup: Setup, inputs: Inputs, budget: Budget) 
   save_all(edit journal, edit progress, edit backlog)
 
   // An edit is reported even if no run has ended since.
-  _ = inputs.check()
+  _ = inputs.check(() => {})
 }
 
 // Time limits are only enforced in `simulator.wait`. So each turn saves or starts at most one run
@@ -72,12 +72,31 @@ fn repeat(
     }
 
     tasks.limit_waits(idle_time, () => simulator.wait())
+    take_in_runs(edit simulator, edit backlog, inputs, deadline)
+  }
+}
 
-    // The files are read at once, since an edit could be undone by the time that a run is due.
-    ended = simulator.finished()
-    if not ended.is_empty() and inputs.check() {
-      for run in ended { backlog.add(run) }
-    }
+// Adds the runs that have ended to the backlog, if the input files are as they were. Those are read
+// at once, since an edit could be undone by the time that a run is due.
+fn take_in_runs(
+  edit simulator: Simulator,
+  edit backlog: Backlog,
+  inputs: Inputs,
+  deadline: MonotonicTime,
+) {
+  var ended = simulator.finished()
+  while not ended.is_empty() {
+    // A run that ends during the reading needs one of its own.
+    var later = List<Run>()
+    is_unchanged = inputs.check(() => {
+      if Clock.monotonic() >= deadline { return }
+      tasks.limit_waits(0s, () => simulator.wait())
+      later.extend(simulator.finished())
+    })
+
+    if not is_unchanged { return }
+    for run in ended { backlog.add(run) }
+    ended = later
   }
 }
 
