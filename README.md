@@ -75,6 +75,7 @@ Proved, and where each proof stops:
 - **The table has one row for each measurement, which says "ok" just when its interval is within its tolerance.** Once there's an interval, the row's mean and margin are that measurement's own. Rounding them, the other columns, the order of the rows and lining them up are only tested.
 - **The report has the warning about bias whenever a failed run has been recorded.**
 - **A new run's line is added to the journal and synced before it counts,** and a run that can't be saved changes nothing in the study. What survives a crash is only tested.
+- **A run gets in line to be saved only if the latest reading of the input files gave each one the checksum that it had when `run` started.** That this reading comes after the run's end is only tested, and so are the checksums and comparing them with the journal's.
 
 Checked on every call: a run that's about to be saved has an unused seed, and either a failure or the right number of values. So does each run that's read back, whose checksum also has to match.
 
@@ -83,5 +84,6 @@ Only tested:
 - The statistics, against published t tables and the textbook's formulas, and a study of 16,000 measurements against Python's results. The forecast, the possible bias and the warning about values that never varied are tested too.
 - Resuming after simulated kills, power cuts and full disks, several copies starting at once, and a report while a run is being saved.
 - Damaged journals: a last line that's cut anywhere, a wrong byte anywhere in the runs, and several damaged lines at the end.
+- Input files that are edited, emptied, removed or put back, between sittings and at any moment around the ends of several runs.
 - Time limits and the time budget, including while other runs are failing.
-- With real processes: time limits while the program is kept busy, signals, suspension, crashes, and that nothing is left running.
+- With real processes: time limits while the program is kept busy or reads a large input file, signals, suspension, crashes, and that nothing is left running.

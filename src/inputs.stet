@@ -22,7 +22,18 @@ pub fn Inputs.read(take paths: Map<Text, Path>) -> Inputs {
 // Reads the files again, and fails unless they hold what they did. Returns false if the task was
 // canceled before that was known. Reading may take long, so `meanwhile` is called as it goes.
 pub fn Inputs.check<E>(self, meanwhile: fn() fails E) -> Bool {
+  claim if succeeds and result {
+    every name, _ in @paths {
+      any digest_of(read, _) returned digest { read == name and digest == @digests[name] }
+    }
+  }
+
   for name, path in @paths {
+    invariant every done, _ in @paths {
+      _rest.has(done)
+        or any digest_of(read, _) returned digest { read == done and digest == @digests[done] }
+    }
+
     digest = digest_of(name, path, meanwhile) catch e {
       if tasks.is_canceled() { return false } else { fail e }
     }

@@ -18,6 +18,8 @@ pub data Budget { jobs: Positive, max_runs: Positive, max_time: Duration }
 
 // Also returns when the task is canceled. The runs that are then unsaved leave no trace.
 pub fn run(edit journal: Journal, setup: Setup, inputs: Inputs, budget: Budget) {
+  claim before Backlog.add(_, _) { last Inputs.check returned true }
+
   var simulator = Simulator(setup), backlog = Backlog(), progress = Progress { jobs: budget.jobs }
   if journal.study.finished_count() > 0 { progress.show(journal.study) }
   repeat(edit journal, edit simulator, edit backlog, edit progress, inputs, budget) catch e {
