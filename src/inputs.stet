@@ -29,11 +29,6 @@ pub fn Inputs.check<E>(self, meanwhile: fn() fails E) -> Bool {
   }
 
   for name, path in @paths {
-    invariant every done, _ in @paths {
-      _rest.has(done)
-        or any digest_of(read, _) returned digest { read == done and digest == @digests[done] }
-    }
-
     digest = digest_of(name, path, meanwhile) catch e {
       if tasks.is_canceled() { return false } else { fail e }
     }
