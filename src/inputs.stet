@@ -45,7 +45,12 @@ fn digest_of<E>(name: Str, path: Path, meanwhile: fn() fails E) -> Text {
     file = io.open(path)
 
     // Reading a pipe would take its contents from the simulator, and a device may never end.
-    if file.stat().kind is not :file { fail file.error(:not_file) }
+    match file.stat().kind {
+      :file => {}
+      :folder => fail file.error(:is_folder)
+      _ => fail file.error(:not_file)
+    }
+
     file.read_with(chunk => {
       if not tasks.yield_now() { fail file.error(:canceled) }
       hash.add(chunk)

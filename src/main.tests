@@ -692,6 +692,9 @@ test "an input file that can't be read is named, and only stops `run`" {
     remove_file("hall")
     expect run() == refusal("can't read the input file hall: no such file or folder")
     expect show() == CommandResult { stdout: report }
+
+    write_file("hall/walls", "1 s")
+    expect run() == refusal("can't read the input file hall: it's a folder")
   })
 }
 
