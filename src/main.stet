@@ -140,8 +140,10 @@ fn print_report(study: Study) -> u8 {
 // Reads `run`'s plan as a config, which lets the program read the input files that it names.
 fn load_plan() -> (Plan, Map<Text, Path>) fails Trouble {
   settings.load(() => {
-    action = cli.given<Action>() catch _ { panic("main has read the command line") }
-    :run(options) = action else panic("only `run` loads its plan")
+    // This closure can't capture the options.
+    unreadable = Trouble { message: "can't read the command line again" }
+    action = cli.given<Action>() catch _ { fail unreadable }
+    :run(options) = action else fail unreadable
     path = options.plan.path()
     bytes = settings.read_file(path) catch e { fail file_trouble(e) }
     plan = parse_plan(bytes.utf8() else fail file_trouble(io.error(path, :not_utf8)))
