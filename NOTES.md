@@ -4,16 +4,17 @@
 None.
 
 ## Rules that must always hold
-1. No seed is counted twice, even after a restart.
-2. A run that fails, or lacks any measurement, adds nothing to any mean and is listed as failed.
+1. A seed that has succeeded is never run again, and no seed is counted twice, however often I retry or interrupt.
+2. A run that fails, or lacks any measurement, adds nothing to any mean, and its seed is listed as failed. A seed leaves that list only when a try of it has succeeded and been saved.
 3. I'm never told that a study is precise before the minimum run count, or while any interval is too wide.
-4. If any run failed, I'm warned that the answer may be biased.
+4. If any seed's latest saved try failed, I'm warned that the answer may be biased.
 5. An interruption never loses a run that was saved, and never turns an unfinished run into a failed one.
-6. Quick runs don't crowd out slow ones: a run counts only once every earlier seed has finished.
+6. Quick runs don't crowd out slow ones: a run counts only once every earlier seed has finished, even if by failing.
 7. A run that passes its time limit is stopped, and no simulator process outlives the program.
 8. Unless it's interrupted or something goes wrong, a study ends only when it's precise or its budget has ended.
 9. A run that a shutdown cut short is neither counted nor failed, if the program gets the signal within 0.1 s.
 10. No run is saved if a named input file differed, when the run ended, from what the study began with.
+11. Unless it's interrupted, `--max-time` ends or something goes wrong, a command with `--retry` ends only once every chosen seed has been tried.
 
 ## Other rules
 - Fresh seeds are those that the study hasn't used, in order, so that any run can be repeated by hand. That relies on the simulator giving independent results for neighboring seeds.
@@ -26,12 +27,15 @@ None.
 - The input files are read whole as soon as a run is seen to end, and once more when the study ends, unless a signal ended it. So an edit stops nothing until the next run ends, and one that's undone between a run's end and that reading is missed, despite rule 10. Runs that had passed their reading are still saved, and no table is printed.
 - `report` reads no input file, but refuses a plan with another set of paths. A journal from before there were input files is a study that names none.
 - A run also fails if it prints a requested measurement twice, or follows its seat and band with anything but one number of size at most 1e300. Lines of over 64 KiB are ignored, and so is one byte-order mark at the very start of the output.
-- A failed seed is never tried again, even with a longer `--timeout`.
+- A list for `--retry` has only digits and single commas, so an empty one, a sign or a space is refused. If it names seeds that have no saved run, all of those are named, and a study that didn't exist isn't begun.
+- Once every retry has started, spare jobs take fresh seeds if the study isn't precise. If it then becomes precise, those go on until the last retry is saved, since a retry may widen an interval again.
+- The forecast leaves out the retries that are still to come, and the time of any try that a later one replaced. The exit code doesn't say whether `--max-time` left some untried.
+- A recovered seed is listed as such even while it waits for an earlier seed.
 - A run that's stopped gets SIGTERM, and SIGKILL two seconds later. One that leaves a process running for over a second after it exits fails, and that process is killed.
 - Each run is watched by a process named stet-exec. If SIGKILL ends both that and the program, the processes that the run started are left running, despite rule 7.
 - Time limits are checked after each run that's started or saved, and while the input files are being read, so a stop can be late by one such step. The time budget also waits for a reading that's under way. A run that has ended by then isn't failed for it.
 - When the program is held up, as by Ctrl-Z, a stalled disk or a standard error that nobody reads, only the first half second counts toward a run's time limit. All of it counts toward `--max-time`. So during Ctrl-Z nothing stops a run, and one that goes over its limit then may count.
-- Runs that are in progress when the study is precise, the time budget ends or a signal arrives are stopped and not saved. Their seeds are used on resuming. Runs that had already ended are still saved, except after a signal.
+- Runs that are in progress when the study is precise with no retry left, the time budget ends or a signal arrives are stopped and not saved. Their seeds are used on resuming, though a failed one needs `--retry` again. Runs that had already ended are still saved, except after a signal.
 - A shutdown may reach the simulator first, so a run is saved only if no signal follows within 0.1 s, whether it succeeded or failed. Its job is idle for that long. If the signal comes later, the run is taken as it ended, despite rule 5.
 - With several jobs, a study may count some more runs than it needed, since all the runs that were waiting for a slow one count when it ends. So do any that ended at about the same time, and if those widen an interval again, the study goes on.
 - Possible bias leaves out the runs after an unfinished seed, as the means do. So it's 0 if every failure is among those.
@@ -41,5 +45,5 @@ None.
 - Once two runs have counted, a warning names the first measurement that has never varied, by character order of `SEAT BAND`, and says how many more haven't. If none has varied, it says to check the seed instead. Neither changes the verdict or the exit code.
 - Resuming replaces the journal with a fresh copy, so it needs room for one, and the right to write in its folder.
 - Only one process runs a study at a time, and a second is refused at once.
-- A torn last line of the journal is dropped, and its seed is run again. Any damage to that line alone looks the same, and is treated the same. So does an end that was cut off or overwritten with zeros, however many runs it held. Other damage, two runs on one line or a repeated seed is refused with the first such line's number, and the file isn't changed. That includes two broken lines at the end, even if a power cut made them from one run, and they then have to be deleted by hand. A file that isn't a journal, even an empty one, is left alone.
+- A torn last line of the journal is dropped, and its seed is run again. If that line, or one that's deleted by hand, was a retry, the seed is failed for its old reason, and is run again only with `--retry`. Any damage to the last line alone looks the same, and is treated the same. So does an end that was cut off or overwritten with zeros, however many runs it held. Other damage, two runs on one line or another run for a seed after its success is refused with the first such line's number, and the file isn't changed. That includes two broken lines at the end, even if a power cut made them from one run, and they then have to be deleted by hand. A file that isn't a journal, even an empty one, is left alone.
 - A tolerance that would take over a trillion runs, such as a percentage of a mean of 0, is shown as out of reach. The study still goes on to its budget.
