@@ -27,5 +27,5 @@ pub fn of(study: Study) -> Forecast {
 
   finished = study.finished_count()
   runs = successes_to_come.mul_div(finished, successes, :up) else return :out_of_reach
-  :about(runs, F64(runs) * study.seconds_spent / F64(finished))
+  :about(runs, F64(runs) * study.seconds_spent() / F64(finished))
 }

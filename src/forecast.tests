@@ -33,3 +33,13 @@ test "when there's no number to give" {
   expect of(study_with("A1 125 1%\nA1 250 1", spread())) is :out_of_reach
   expect of(study_with("min-runs 3\nA1 125 9\nA1 250 9", spread())) is :done
 }
+
+test "the time of a try that was replaced is left out" {
+  crash = Outcome.failed(:killed(9))
+  var study = study_with("A1 125 0.2\nA1 250 0.2", [crash, crash, crash, crash])
+  for index, outcome in spread() + [crash] {
+    study.record(Run { seed: index + 1, took_ms: 1000, outcome })
+  }
+
+  expect of(study) == :about(128, 128.0)
+}

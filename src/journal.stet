@@ -1,5 +1,6 @@
 // The journal is the file that lets a study resume. Its first line says what the study is of, and
-// each later line is one finished run. A line is a checksum, a space and JSON.
+// each later line is one finished run, so a seed that was retried has several. A line is a
+// checksum, a space and JSON.
 //
 // The means aren't saved. They are worked out again from the runs, so the two can't disagree.
 import crc

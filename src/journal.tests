@@ -1,5 +1,6 @@
 import file_details
 import system { FakeDisk, FakeLog }
+import ./outcome { Failure }
 
 with Fs, Disk, FileInfo, FileControl = FakeDisk.new(), Log = FakeLog.new()
 
@@ -25,7 +26,7 @@ test "a study comes back exactly as it was" {
   expect restored.plan == live.plan and restored.estimates == live.estimates
   expect restored.counted == live.counted and restored.failures == live.failures
   expect restored.waiting == live.waiting and restored.first_unfinished == live.first_unfinished
-  expect restored.seconds_spent == live.seconds_spent
+  expect restored.seconds_spent() == live.seconds_spent()
   expect journal.study.counted == [1] and journal.study.waiting.has(4)
 }
 
@@ -170,6 +171,37 @@ test "a run that's in the file twice is refused" {
   save_runs([1, 2])
   io.append_lines("j", saved_lines()[1])
   expect read("j", two_bands) fails Unusable.unexpected_run(4, 1)
+}
+
+fn failed(seed: Int, failure: Failure) -> Run {
+  Run { seed, took_ms: 9, outcome: :failed(failure) }
+}
+
+test "a seed may have more runs until one succeeds, and none after that" {
+  {
+    var journal = open("j", two_bands, command)
+    for run in [failed(1, :timed_out), measured(2), failed(1, :killed(9))] { journal.record(run) }
+  }
+
+  expect read("j", two_bands).failures == Map.of_pairs([(1, Failure.killed(9))])
+  save_runs([1])
+  study = read("j", two_bands)
+  expect study.counted == [2, 1] and study.failures.is_empty()
+
+  io.append_lines("j", line_of(each(measured(1), failed(1, :timed_out))))
+  expect read("j", two_bands) fails Unusable.unexpected_run(6, 1)
+}
+
+test "a retry that's torn or can't be saved leaves its seed failed, for its old reason" {
+  var journal = open("j", two_bands, command)
+  journal.record(failed(1, :timed_out))
+  retry = each(measured(1), failed(1, :killed(9)))
+  io.save("torn", io.read_text("j") + line_of(retry).trim_suffix("\n"))
+  Fs.free_bytes = 0
+  expect journal.record(retry) fails io.Error { reason: :full, .. }
+  for study in [journal.study, read("j", two_bands), read("torn", two_bands)] {
+    expect study.counted.is_empty() and study.failures[1] is :timed_out
+  }
 }
 
 test "a run that can't be saved doesn't count" {

@@ -3,6 +3,8 @@
 //
 // Runs count in the order of their seeds, whichever finishes first. Otherwise a study that stopped
 // while slow runs were still going would be made up of quick ones.
+//
+// A seed that failed may be tried again. Its latest try then takes the place of the earlier one.
 import ./estimate { Estimate, Value }
 import ./outcome { Failure, Run }
 import ./plan { Plan }
@@ -11,14 +13,14 @@ pub type Study {
   pub readonly plan: Plan,
   // One for each of the plan's targets.
   pub readonly estimates: List<Estimate>,
-  // The seeds whose values are in the estimates.
+  // The seeds whose values are in the estimates, in the order that they were added.
   pub readonly counted: List<Int> = [],
   pub readonly failures: Map<Int, Failure> = Map(),
   // The runs that succeeded while an earlier seed was unfinished.
   pub readonly waiting: Map<Int, List<Value>> = Map(),
   pub readonly first_unfinished: Int,
-  // The time that the finished runs took, added up.
-  pub readonly seconds_spent: F64 = 0.0,
+  // How long each finished seed's latest try took.
+  took_ms: Map<Int, Size> = Map(),
   // What each successful run measured, by seed, just as it was recorded.
   pub readonly measured: ProofOnly<SpecMap<Int, List<Value>>> =
     proof_only(SpecMap<Int, List<Value>>()),
@@ -28,7 +30,7 @@ pub type Study {
 
   // No seed is counted twice, and each mean has one value for each counted seed.
   claim every i in 0..@counted.size {
-    every j in 0..i { @counted[j] < @counted[i] }
+    every j in 0..i { @counted[j] != @counted[i] }
   }
   claim every estimate in @estimates { estimate.count == @counted.size }
 
@@ -48,7 +50,7 @@ pub type Study {
     @measured.get(seed) is some(given) and identical(values, given)
   }
 
-  // A failed run is never counted, now or later.
+  // A seed that's listed as failed isn't counted, and isn't waiting to be.
   claim every seed in @counted { not @failures.has(seed) }
   claim every seed, _ in @waiting { not @failures.has(seed) }
 
@@ -73,21 +75,23 @@ pub fn Study.new(take plan: Plan) -> Study {
 
 pub fn Study.finished_count(self) -> Int { @counted.size + @failures.size + @waiting.size }
 
+pub fn Study.seconds_spent(self) -> F64 { @took_ms.values().sum(ms => F64(ms) / 1000.0) }
+
 // Whether the study has yet to get a run with this seed.
 pub fn Study.is_fresh(self, seed: Int) -> Bool {
   seed >= @first_unfinished and not @failures.has(seed) and not @waiting.has(seed)
 }
 
-// A run has to have a fresh seed, and either all of the measurements or a failure.
+// A run has to have a fresh or failed seed, and either all of the measurements or a failure.
 pub fn Study.accepts(self, run: Run) -> Bool {
   if run.outcome is :measured(values) and values.size != @plan.targets.size { return false }
-  @is_fresh(run.seed)
+  @is_fresh(run.seed) or @failures.has(run.seed)
 }
 
 pub fn Study.record(edit self, run: Run) {
   require @accepts(run)
 
-  // The run uses up its own seed for good, and no other.
+  // The run's own seed is never fresh again, and no other is used up.
   claim every seed: Int {
     @is_fresh(seed) == ((old self).is_fresh(seed) and seed != run.seed)
   }
@@ -118,11 +122,19 @@ pub fn Study.record(edit self, run: Run) {
   // No run is left waiting once its turn has come.
   claim @is_fresh(@first_unfinished)
 
-  @seconds_spent += F64(run.took_ms) / 1000.0
+  @took_ms[run.seed] = run.took_ms
   match run.outcome {
     :measured(values) => {
-      @waiting[run.seed] = values
+      _ = @failures.swap_remove(run.seed)
       @measured = proof_only(@measured.with_entry(run.seed, values))
+
+      // A retry's turn may have come while its seed was failed.
+      if run.seed < @first_unfinished {
+        add_to_each(edit @estimates, values)
+        @counted.push(run.seed)
+      } else {
+        @waiting[run.seed] = values
+      }
     }
     :failed(failure) => @failures[run.seed] = failure
   }
