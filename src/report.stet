@@ -108,16 +108,13 @@ fn cells(study: Study, row: Row) -> List<Text> {
 
 // Every failed seed, with those that failed in the same way on one line.
 fn failed_runs(study: Study) -> Text {
-  var seeds_by_reason = Map<Text, List<Text>>()
+  var seeds_by_reason = Map<Text, List<Int>>()
   for seed in study.failures.keys().sorted() {
-    seeds_by_reason.get_or_insert(reason(study.failures[seed]), []).push("{seed}")
+    seeds_by_reason.get_or_insert(reason(study.failures[seed]), []).push(seed)
   }
 
   var text = "Failed runs:\n"
-  for why, seeds in seeds_by_reason {
-    text.add("  {if seeds.size == 1 { "seed" } else { "seeds" }} {seeds.join(", ")}: {why}\n")
-  }
-
+  for why, seeds in seeds_by_reason { text.add("  {wording.seeds(seeds)}: {why}\n") }
   text
 }
 
@@ -140,6 +137,10 @@ fn conclusion(study: Study, hardest: Row) -> Text {
   claim result.ends_with("\n{verdict(study)}\n")
 
   var text = "Runs: {tally(study)}.\n"
+  if not study.recovered.is_empty() {
+    text.add("Recovered: {wording.seeds(study.recovered.sorted())}.\n")
+  }
+
   if study.counted.size >= 2 {
     name = printf.replace_control_chars(study.plan.targets[hardest.index].name())
     text.add("Most work: {name}.\n")

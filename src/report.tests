@@ -187,3 +187,51 @@ test "the report warns of just the measurements whose counted values are all the
   text = full(study)
   expect text.contains("\n\n{warning}Runs: ") and text.count("Warning") == warning.count("Warning")
 }
+
+test "recovered seeds are listed in rising order, whether they count or wait" {
+  late = Outcome.failed(:timed_out)
+  var study = study_with("A1 125 1", [values([1.0]), late, late])
+  for outcome in [late, values([2.0])] { study.record(Run { seed: 1000, took_ms: 0, outcome }) }
+  expect full(study).contains("2 failed, 1 waiting for seed 4.\nRecovered: seed 1000.\nForecast:")
+
+  for seed in [3, 2] {
+    study.record(Run { seed, took_ms: 0, outcome: values([3.0]) })
+  }
+
+  expect full(study).contains("for seed 4.\nRecovered: seeds 2, 3, 1000.\nMost work:")
+}
+
+type FewSeeds = Int where 1 <= it <= 6
+type Try = late | crashed | gave(i8)
+
+test "apart from its list of recovered seeds, a report is as if each latest try were the only one" (
+  tries: List<(FewSeeds, Try, u16)>,
+) {
+  var study = study_with("min-runs 3\nA1 125 7", [])
+  var plain = copy study, latest = Map<Int, Run>(), recovered = List<Int>()
+  for (seed, fate, took_ms) in tries {
+    outcome: Outcome = match fate {
+      :late => :failed(:timed_out)
+      :crashed => :failed(:killed(11))
+      // These aren't round, so the order of adding them can't tip a printed digit.
+      :gave(number) => values([(F64(number) + 200.0).sqrt() * 7.0 + F64(seed).sqrt()])
+    }
+
+    if latest.get(seed) is some(earlier) {
+      if earlier.outcome is :measured(_) { continue }
+      if fate is :gave(_) { recovered.push(seed) }
+    }
+
+    latest[seed] = Run { seed, took_ms, outcome }
+    study.record(latest[seed])
+  }
+
+  for _, run in latest { plain.record(run) }
+  var expected = full(plain).lines().map(line => "{line}")
+  if not recovered.is_empty() {
+    tally_at = expected.find_where(line => line.starts_with("Runs: ")) else panic("it has a tally")
+    expected.insert(tally_at + 1, "Recovered: {wording.seeds(recovered.sorted())}.")
+  }
+
+  expect full(study) == expected.join("\n") + "\n"
+}

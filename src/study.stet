@@ -16,6 +16,8 @@ pub type Study {
   // The seeds whose values are in the estimates, in the order that they were added.
   pub readonly counted: List<Int> = [],
   pub readonly failures: Map<Int, Failure> = Map(),
+  // The seeds that succeeded after failing.
+  pub readonly recovered: List<Int> = [],
   // The runs that succeeded while an earlier seed was unfinished.
   pub readonly waiting: Map<Int, List<Value>> = Map(),
   pub readonly first_unfinished: Int,
@@ -125,7 +127,7 @@ pub fn Study.record(edit self, run: Run) {
   @took_ms[run.seed] = run.took_ms
   match run.outcome {
     :measured(values) => {
-      _ = @failures.swap_remove(run.seed)
+      if @failures.swap_remove(run.seed) is not none { @recovered.push(run.seed) }
       @measured = proof_only(@measured.with_entry(run.seed, values))
 
       // A retry's turn may have come while its seed was failed.

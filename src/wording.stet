@@ -21,3 +21,7 @@ pub fn rough_time(seconds: F64) -> Text {
 }
 
 pub fn runs(count: Int) -> Text { count.with_noun("run", "runs") }
+
+pub fn seeds(numbers: [Int]) -> Text {
+  "{if numbers.size == 1 { "seed" } else { "seeds" }} {numbers.map(seed => "{seed}").join(", ")}"
+}
