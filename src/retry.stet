@@ -1,0 +1,43 @@
+// Which of a study's failed seeds a command tries again.
+import ./study { Study }
+
+pub type Which = every_failure | timed_out | listed(Set<Int>)
+
+pub Which is Shown {
+  fn text(self) -> Text {
+    match self {
+      :every_failure => "all"
+      :timed_out => "timed-out"
+      :listed(seeds) => seeds.map(seed => "{seed}").join(",")
+    }
+  }
+}
+
+pub Which is FromText {
+  misfit = "has to be all, timed-out or a list of seeds such as 5,6,31"
+
+  fn read(text: Str) -> Which? {
+    if text == "all" { return :every_failure }
+    if text == "timed-out" { return :timed_out }
+    var seeds = Set<Int>()
+    for word in text.split(',') { seeds.add(try word.parse_digits(10)) }
+    :listed(seeds)
+  }
+}
+
+// A list named these seeds, and the study has no saved run for them.
+pub data NeverSaved { seeds: List<Int> }
+
+// Returns the seeds to try, lowest first.
+pub fn Which.choose(self, study: Study) -> List<Int> {
+  if self is :listed(seeds) {
+    unknown = seeds.keys().filter(seed => seed < study.plan.first_seed or study.is_fresh(seed))
+    if not unknown.is_empty() { fail NeverSaved { seeds: unknown.sorted() } }
+  }
+
+  study.failures.keys().sorted().filter(seed => match self {
+    :every_failure => true
+    :timed_out => study.failures[seed] is :timed_out
+    :listed(seeds) => seeds.has(seed)
+  })
+}
