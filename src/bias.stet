@@ -57,7 +57,7 @@ fn details(study: Study) -> Text {
 
   if study.failures.any((_, failure) => failure is :timed_out) {
     text.add("  A time limit drops the slowest runs, which may be those with the longest echoes.\n")
-    text.add("  To include them, begin a new study with a longer --timeout.\n")
+    text.add("  To include them, run again with --retry timed-out and a longer --timeout.\n")
   }
 
   text

@@ -9,9 +9,11 @@ import ./inputs { BadInput, Inputs }
 import ./journal { Unusable }
 import ./plan { InvalidPlan, Plan }
 import ./report
+import ./retry { NeverSaved, Which }
 import ./runner { Budget, Positive }
 import ./simulator { CannotRun, Setup }
 import ./study { Study }
+import ./wording
 
 // Reruns a simulator with fresh seeds until every measurement in a plan is precise enough.
 type Action =
@@ -25,6 +27,7 @@ data RunOptions {
   max_runs: Positive = 1000,  // the budget of runs for the whole study
   max_time: TimeLimit?,       // the budget of time, from now
   jobs: Positive = 1,         // how many runs to do at once
+  retry: Which?,              // failed seeds to try again: all, timed-out or a list such as 5,6,31
   program: cli.Setting,       // the simulator
   arguments: cli.Rest,        // its arguments, with {seed} where the seed goes
 }
@@ -37,7 +40,11 @@ data ReportOptions {
 type TimeLimit = Duration where it > 0s, "has to be more than 0s"
 
 Action is cli.Cli
-RunOptions is cli.Cli { program as "SIMULATOR", arguments as "ARGUMENT" }
+
+RunOptions is cli.Cli {
+  retry as "--retry WHICH", program as "SIMULATOR", arguments as "ARGUMENT"
+}
+
 ReportOptions is cli.Cli
 
 table Exit    | code: u8 {
@@ -97,9 +104,16 @@ fn run_study(options: RunOptions) -> u8 fails Trouble {
     // This comes first, so that a mistyped name doesn't begin a study that's tied to it.
     setup.check_exists()
     inputs = Inputs.read(input_paths)
+
+    // Nor is a study begun just to refuse a list of seeds.
+    if options.retry is some(which) and io.stat(options.journal.path()) is none {
+      _ = which.choose(Study(plan))
+    }
+
     var journal = journal.open(options.journal.path(), plan, setup.words(), inputs.digests)
+    retries = if options.retry is some(which) { which.choose(journal.study) } else { [] }
     (_, received) = sockets.until_signal([:int, :term, :hup], time_to_stop, () => {
-      runner.run(edit journal, setup, inputs, budget)
+      runner.run(edit journal, setup, inputs, budget, retries)
     })
 
     exit_code = print_report(journal.study)
@@ -111,6 +125,9 @@ fn run_study(options: RunOptions) -> u8 fails Trouble {
         message: "can't run {options.program.text()}: {cannot.reason}",
       }
       BadInput(bad) => input_trouble(bad)
+      NeverSaved(never_saved) => Trouble {
+        message: "can't retry {wording.seeds(never_saved.seeds)}, for which this study has no saved run",
+      }
       Unusable(why) => journal_trouble(options.journal.text(), why)
       io.Error(error) => file_trouble(error)
     }

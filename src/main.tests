@@ -739,3 +739,130 @@ test "a plan that isn't text is refused" {
     expect run().exit_code == 2 and run() == show()
   })
 }
+
+fn prints(seed: Int, line: Str, after: Duration = 0s) {
+  script_seed(seed, Script { steps: [:sleep(after), :stdout("{line}\n")] })
+}
+
+test "a study is rescued by retrying its timed-out seeds, and then a list" {
+  with_simulator(() => {
+    write_file("plan", "min-runs 2\nA 125 5\n")
+    for index, line in ["A 125 1.0", "A 125 2.0", "no licence", "A 125 1.2"] {
+      prints(index + 1, line, after: if index == 1 { 2s } else { 0s })
+    }
+
+    first = run("--timeout 1s")
+    expect first.exit_code == 0 and first.stdout == """
+      Seat  Band  Mean   +/-  Tolerance  Runs needed  Interval  Possible bias
+      A     125   1.10  1.27          5            2  ok        0.0500
+
+      Failed runs:
+        seed 2: ran out of time
+        seed 3: no value for A 125
+
+      Warning: failed runs could bias the answer.
+        2 of 4 runs failed (50.0%), and the intervals only describe the others.
+        Possible bias is how far a mean would move if the failed runs had all given the most
+        extreme value seen so far. Their real values could be further out still.
+        A time limit drops the slowest runs, which may be those with the longest echoes.
+        To include them, run again with --retry timed-out and a longer --timeout.
+
+      Runs: 2 counted, 2 failed.
+      Most work: A 125.
+      Precise: every interval is within its tolerance at 95% confidence, but failed runs may bias it.
+
+      """
+
+    prints(1, "A 125 99")
+    prints(3, "A 125 1.5")
+    second = run("--retry timed-out --timeout 8s")
+    expect second.exit_code == 0 and second.stdout == """
+      Seat  Band  Mean   +/-  Tolerance  Runs needed  Interval  Possible bias
+      A     125   1.40  1.31          5            2  ok        0.150
+
+      Failed runs:
+        seed 3: no value for A 125
+
+      Warning: failed runs could bias the answer.
+        1 of 4 runs failed (25.0%), and the intervals only describe the others.
+        Possible bias is how far a mean would move if the failed runs had all given the most
+        extreme value seen so far. Their real values could be further out still.
+
+      Runs: 3 counted, 1 failed.
+      Recovered: seed 2.
+      Most work: A 125.
+      Precise: every interval is within its tolerance at 95% confidence, but failed runs may bias it.
+
+      """
+
+    expect run("--retry 3,47") == never_saved("seed 47")
+
+    prints(2, "A 125 99")
+    prints(3, "A 125 1.6")
+    third = run("--retry 3,2,3 --max-runs 1")
+    expect third.exit_code == 0 and third.stdout == """
+      Seat  Band   Mean    +/-  Tolerance  Runs needed  Interval
+      A     125   1.450  0.706          5            2  ok
+
+      Runs: 4 counted, 0 failed.
+      Recovered: seeds 2, 3.
+      Most work: A 125.
+      Precise: every interval is within its tolerance at 95% confidence.
+
+      """
+    expect show() == CommandResult { stdout: third.stdout } and seeds_started() == "1 2 3 4 2 3"
+  })
+}
+
+fn never_saved(seeds: Str) -> CommandResult {
+  refusal("can't retry {seeds}, for which this study has no saved run")
+}
+
+test "fresh seeds follow a retry that widens an interval, and no command tries a seed twice" {
+  with_simulator(() => {
+    write_file("plan", "min-runs 2\nA 125 1\n")
+    for index, value in ["1.0", "", "nan", "1.1", "nan", "1.7", "1.5", "1.8"] {
+      prints(index + 1, if value == "" { "no licence" } else { "A 125 {value}" })
+    }
+
+    first = run("--retry all")
+    expect first.exit_code == 0 and seeds_started() == "1 2 3 4"
+    expect first.stdout.contains(
+      "A     125   1.050  0.635          1            2  ok        0.0250"
+    )
+    expect first.stdout.contains("  seed 3: the value for A 125 isn't a usable number\n")
+
+    prints(2, "A 125 3.0")
+    prints(3, "no licence")
+    second = run("--retry all")
+    expect second.exit_code == 0 and seeds_started() == "1 2 3 4 2 3 5 6 7"
+    expect second.stdout == """
+      Seat  Band   Mean    +/-  Tolerance  Runs needed  Interval  Possible bias
+      A     125   1.660  0.996          1            5  ok        0.383
+
+      Failed runs:
+        seed 3: no value for A 125
+        seed 5: the value for A 125 isn't a usable number
+
+      Warning: failed runs could bias the answer.
+        2 of 7 runs failed (28.6%), and the intervals only describe the others.
+        Possible bias is how far a mean would move if the failed runs had all given the most
+        extreme value seen so far. Their real values could be further out still.
+
+      Runs: 5 counted, 2 failed.
+      Recovered: seed 2.
+      Most work: A 125.
+      Precise: every interval is within its tolerance at 95% confidence, but failed runs may bias it.
+
+      """
+  })
+}
+
+test "a mistake in --retry is refused before a study begins" {
+  with_simulator(() => {
+    result = run("--retry sometimes")
+    expect result.exit_code == 2 and result.stdout.is_empty() and result.stderr.contains("--retry")
+    expect run("--retry 6,5") == never_saved("seeds 5, 6")
+    expect read_file("runs") is none and Exec.calls.is_empty()
+  })
+}

@@ -1,4 +1,5 @@
-// The loop that keeps the simulator busy until the study is precise or the budget ends.
+// The loop that tries the chosen failed seeds again, and then keeps the simulator busy until the
+// study is precise or the budget ends.
 import io
 import system
 import tasks
@@ -12,17 +13,26 @@ import ./study { Study }
 
 pub type Positive = Int where it >= 1
 
-// `max_runs` is for the whole study, including failed runs and those from before a restart.
+// `max_runs` counts the whole study's seeds, including failed ones and those from before a restart.
 // `max_time` starts again at each restart.
 pub data Budget { jobs: Positive, max_runs: Positive, max_time: Duration }
 
+// `retries` are failed seeds, which are started in that order.
 // Also returns when the task is canceled. The runs that are then unsaved leave no trace.
-pub fn run(edit journal: Journal, setup: Setup, inputs: Inputs, budget: Budget) {
+pub fn run(edit journal: Journal, setup: Setup, inputs: Inputs, budget: Budget, retries: [Int]) {
   claim before Backlog.add(_, _) { last Inputs.check returned true }
 
   var simulator = Simulator(setup), backlog = Backlog(), progress = Progress { jobs: budget.jobs }
   if journal.study.finished_count() > 0 { progress.show(journal.study) }
-  repeat(edit journal, edit simulator, edit backlog, edit progress, inputs, budget) catch e {
+  repeat(
+    edit journal,
+    edit simulator,
+    edit backlog,
+    edit progress,
+    inputs,
+    budget,
+    retries,
+  ) catch e {
     simulator.stop()
 
     // Unless the trouble is with the journal, the runs that had ended can still be saved.
@@ -46,14 +56,17 @@ fn repeat(
   edit progress: Progress,
   inputs: Inputs,
   budget: Budget,
+  retries: [Int],
 ) {
   deadline = Clock.monotonic() + budget.max_time
   first_seed = Int(journal.study.plan.first_seed)
   var next_seed = journal.study.first_unfinished
+  var unstarted_retries = Deque.of(copy retries), unsaved_retries = Set.of(retries)
   while tasks.yield_now() and Clock.monotonic() < deadline {
-    // An unsaved run may widen an interval again, so a precise study waits for those.
+    // An unsaved run may widen an interval again, so a precise study waits for those, and for
+    // every retry.
     is_precise = journal.study.is_precise()
-    if is_precise and backlog.count() == 0 { break }
+    if is_precise and backlog.count() == 0 and unsaved_retries.is_empty() { break }
 
     while not journal.study.is_fresh(next_seed) { next_seed += 1 }
 
@@ -61,7 +74,11 @@ fn repeat(
     busy_jobs = simulator.running_count() + backlog.count()
     var idle_time = 0s
     if backlog.next_due() is some(due) and due <= Clock.monotonic() {
-      save(edit journal, edit progress, backlog.next() else break)
+      run = backlog.next() else break
+      save(edit journal, edit progress, run)
+      _ = unsaved_retries.swap_remove(run.seed)
+    } else if busy_jobs < budget.jobs and unstarted_retries.pop_front() is some(seed) {
+      simulator.start(seed, journal.study.plan.targets)
     } else if not is_precise
         and busy_jobs < budget.jobs
         and next_seed - first_seed < budget.max_runs {
