@@ -866,3 +866,184 @@ test "a mistake in --retry is refused before a study begins" {
     expect read_file("runs") is none and Exec.calls.is_empty()
   })
 }
+
+fn saved_study() -> Study {
+  journal.read("runs", plan.parse(read_file("plan") else panic("each test has a plan")))
+}
+
+// Leaves a precise study in which seeds 2, 3 and 4 have exited with 9. They'd now succeed in 10 s.
+fn begin_with_failures(inputs: [Text] = []) {
+  write_file("plan", "min-runs 2\nA1 250 5\n" + inputs.map(name => "input-file {name}\n").join(""))
+  for seed in 2..=4 { script_seed(seed, Script { code: 9 }) }
+  expect run().exit_code == 0 and seeds_started() == "1 2 3 4 5"
+  for seed in 2..=4 { slow_seed(seed, 10s) }
+}
+
+test "a precise study waits for its slowest retry, and keeps to its jobs" {
+  with_simulator(() => {
+    begin_with_failures()
+    slow_seed(2, 5m)
+    process = start_command(run_line("--retry 4,3,2 --jobs 2"))
+    wait(5s)
+    expect seeds_started() == "1 2 3 4 5 2 3"
+    expect process.wait_for_exit(5m) == 0 and seeds_started() == "1 2 3 4 5 2 3 4"
+    expect process.stdout().contains("Runs: 5 counted, 0 failed.\nRecovered: seeds 2, 3, 4.\n")
+  })
+}
+
+test "once it's precise, a study waits for a retry, but not for a fresh seed" {
+  with_simulator(() => {
+    begin_with_failures()
+    write_file("plan", "min-runs 3\nA1 250 5\n")
+    slow_seed(2, 1m)
+    slow_seed(6, 5m)
+    result = run("--retry 2,3 --jobs 3")
+    expect result.exit_code == 0 and seeds_started() == "1 2 3 4 5 2 3 6"
+    expect saved_study().counted == [1, 5, 3, 2] and saved_study().is_fresh(6)
+  })
+}
+
+test "a retry has its own command's time limit, and can be retried again" {
+  with_simulator(() => {
+    begin_with_failures()
+    expect run("--retry 3 --timeout 5s").stdout
+      .contains("Failed runs:\n  seeds 2, 4: exit code 9\n  seed 3: ran out of time\n\n")
+    expect run("--retry timed-out").stdout.contains("2 failed.\nRecovered: seed 3.\n")
+    expect run("--retry timed-out").exit_code == 0 and seeds_started() == "1 2 3 4 5 3 3"
+  })
+}
+
+type Interruption = time_budget | signal | kill | edited_hall | cannot_start
+
+test "a retry that's cut short leaves its old reason, and the same command resumes" {
+  with_simulator(() => {
+    write_file("hall", "1 s")
+    begin_with_failures(["hall"])
+    how = each(Interruption.all)
+    if how is :cannot_start { script_seed(3, Script { runnable: false }) }
+    max_time = if how is :time_budget { "15s" } else { "1h" }
+    process = start_command(run_line("--retry 2,3,4 --max-time {max_time}"))
+    wait(15s)
+    match how {
+      :time_budget | :cannot_start => {}
+      :signal => process.signal(:term)
+      :kill => process.signal(:kill)
+      :edited_hall => write_file("hall", "2 s")
+    }
+
+    expect process.wait_for_exit(10s) == match how {
+      :time_budget => 0
+      :signal => 143
+      :kill => 137
+      :edited_hall | :cannot_start => 2
+    }
+
+    expect show().stdout.contains("Failed runs:\n  seeds 3, 4: exit code 9\n\n")
+
+    write_file("hall", "1 s")
+    slow_seed(3, 10s)
+    expect run("--retry 2,3,4").stdout.contains("5 counted, 0 failed.\nRecovered: seeds 2, 3, 4.\n")
+    expect seeds_started() == "1 2 3 4 5 2 3 3 4"
+  })
+}
+
+test "a retry that ends just before a shutdown reaches us leaves its old reason" {
+  with_simulator(() => {
+    begin_with_failures()
+    script_seed(2, Script { code: each(0, 143), steps: [:sleep(10s), :stdout(output_for(2))] })
+    process = start_command(run_line("--retry all"))
+    wait(10050ms)
+    process.signal(:term)
+    expect process.wait_for_exit(5s) == 143
+    expect show().stdout.contains("Failed runs:\n  seeds 2, 3, 4: exit code 9\n\n")
+  })
+}
+
+test "of several copies that retry at once, each seed is run by one" {
+  with_simulator(() => {
+    begin_with_failures()
+    results = simulate(only: [], () => tasks.map_index(3, _ => run("--retry all")))
+    expect results.all(result => {
+      result.exit_code == 0 or result == refusal("runs: another process is running this study")
+    })
+
+    expect seeds_started() == "1 2 3 4 5 2 3 4" and saved_study().counted == [1, 5, 2, 3, 4]
+  })
+}
+
+test "whatever crashes or fills the disk during retries, each seed ends up counted once" {
+  with_simulator(() => {
+    begin_with_failures()
+    _ = simulate(() => run("--retry all --jobs 2"))
+    (so_far, started) = (saved_study(), Exec.calls.size)
+    expect (so_far.counted + so_far.failures.keys()).sorted() == [1, 2, 3, 4, 5]
+
+    expect run("--retry all").stdout.contains("5 counted, 0 failed.\nRecovered: seeds 2, 3, 4.\n")
+    expect Exec.calls.size == started + so_far.failures.size
+    expect saved_study().estimates[0].mean.is_near(2.03, 1e-9)
+  })
+}
+
+type Ending = low | high | crash | overrun
+type Choice = nothing | all_failed | timed_out | even_seeds
+data Sitting { choice: Choice, runs: [(Ending, Length); 5], jobs: Jobs, max_runs: Jobs }
+
+test "over any commands, just the chosen seeds are tried again, first, and each has its say" (
+  sittings: [Sitting; 3],
+) {
+  with_simulator(() => {
+    write_file("plan", "min-runs 2\nA1 125 0.5")
+    var latest = Map<Int, Ending>()
+    for Sitting { choice, runs, jobs, max_runs } in sittings {
+      for index, (ending, seconds) in runs {
+        script_seed(index + 1, Script {
+          code: if ending is :crash { 1 } else { 0 },
+          steps: [
+            :sleep(if ending is :overrun { 1h } else { 1s * Int(seconds) }),
+            :stdout("A1 125 {Int(ending)}\n"),
+          ],
+        })
+      }
+
+      seeds = latest.keys().sorted()
+      failed = seeds.filter(seed => latest[seed] is :crash | :overrun)
+      evens = seeds.filter(seed => seed % 2 == 0).reversed().map(seed => "{seed}")
+      (option, chosen): (Text, List<Int>) = match choice {
+        :all_failed => ("--retry all", failed)
+        :timed_out => ("--retry timed-out", failed.filter(seed => latest[seed] is :overrun))
+        :even_seeds if not evens.is_empty() =>
+          ("--retry {evens.join(",")}", failed.filter(seed => seed % 2 == 0))
+        :even_seeds | :nothing => ("", [])
+      }
+
+      (budget, earlier) = (min(Int(max_runs), runs.size), Exec.calls.size)
+      result = run("{option} --jobs {jobs} --max-runs {budget} --timeout 3s")
+      started = Exec.calls[earlier..].filter_map(words => words[2].to_int())
+      expect started.first_items(chosen.size) == chosen
+      fresh = started[chosen.size..]
+      expect fresh.all(seed => not latest.has(seed) and seed <= budget)
+      expect Set.of(fresh).size == fresh.size
+
+      // A fresh run may be stopped once the study is precise, but a retry may not.
+      study = saved_study()
+      for seed in chosen + fresh.filter(seed => not study.is_fresh(seed)) {
+        latest[seed] = runs[seed - 1].0
+      }
+
+      var values = List<F64>(), has_gap = false
+      for seed in 1..=runs.size {
+        ending = latest.get(seed)
+        expect (study.failures.get(seed) is some(:timed_out)) == (ending == :overrun)
+        expect (study.failures.get(seed) is some(:exited(1, _))) == (ending == :crash)
+        has_gap = has_gap or ending is none
+        if has_gap and seed <= budget { expect study.is_precise() }
+        if not has_gap and ending is some(:low | :high) { values.push(F64(Int(ending == :high))) }
+      }
+
+      expect study.counted.size == values.size
+      expect (study.estimates[0].mean * F64(values.size)).is_near(values.sum(), 1e-9)
+      expect result.exit_code == if study.is_precise() { 0 } else { 1 }
+      expect result.stdout == show().stdout
+    }
+  })
+}
