@@ -59,6 +59,11 @@ eventually has_ended sim.pid
 eventually has_ended helper.pid
 rm seed-* ./*.pid
 
+echo "a seed that ran out of time can be retried"
+expect_exit 1 "$PROGRAM" run --plan plan --journal slow --retry timed-out --max-runs 1 ./sim '{seed}'
+expect_text out 'Runs: 1 counted, 0 failed.'
+expect_text out 'Recovered: seed 1.'
+
 echo "a time limit is kept while other runs are failing"
 expect_exit 1 "$PROGRAM" run --plan plan --journal busy --jobs 64 --max-runs 64 --timeout 1s \
   sh -c '[ "$0" = 1 ] || exit 1; sleep 3; touch overran; echo "A1 125 1"' '{seed}'
