@@ -30,6 +30,33 @@ pub data NeverSaved { seeds: List<Int> }
 
 // Returns the seeds to try, lowest first.
 pub fn Which.choose(self, study: Study) -> List<Int> {
+  // It takes just the failed seeds that were asked for, each once.
+  claim if succeeds {
+    every seed: Int {
+      result.has(seed)
+        == (study.failures.get(seed) is some(failure) and match self {
+          :every_failure => true
+          :timed_out => failure is :timed_out
+          :listed(seeds) => seeds.has(seed)
+        })
+    }
+  }
+
+  claim if succeeds {
+    every i in 1..result.size { result[i - 1] < result[i] }
+  }
+
+  // It never takes a seed that has succeeded.
+  claim if succeeds {
+    every seed in result { not study.measured.has(seed) }
+  }
+
+  // A list is refused just if one of its seeds has neither succeeded nor failed.
+  claim fails
+    == (self is :listed(seeds) and any seed in seeds {
+      not study.measured.has(seed) and not study.failures.has(seed)
+    })
+
   if self is :listed(seeds) {
     unknown = seeds.keys().filter(seed => seed < study.plan.first_seed or study.is_fresh(seed))
     if not unknown.is_empty() { fail NeverSaved { seeds: unknown.sorted() } }

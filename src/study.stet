@@ -56,11 +56,19 @@ pub type Study {
   claim every seed in @counted { not @failures.has(seed) }
   claim every seed, _ in @waiting { not @failures.has(seed) }
 
+  // The study has no run from before its first seed.
+  claim @first_unfinished >= @plan.first_seed
+  claim every seed in @counted { seed >= @plan.first_seed }
+  claim every seed, _ in @failures { seed >= @plan.first_seed }
+
   // No run counts ahead of an earlier one that's unfinished.
   claim every seed in @counted { seed < @first_unfinished }
   claim every seed in Int(@plan.first_seed)..@first_unfinished {
     @counted.has(seed) or @failures.has(seed)
   }
+
+  // Nor does one wait once its turn has passed.
+  claim every seed, _ in @waiting { seed >= @first_unfinished }
 
 // What each of these seeds gave for the plan's target at `index`. Study's claims rule out the 0.
 spec fn values_for(index: Int, seeds: [Int], measured: SpecMap<Int, List<Value>>) -> [Value] {
@@ -86,6 +94,9 @@ pub fn Study.is_fresh(self, seed: Int) -> Bool {
 
 // A run has to have a fresh or failed seed, and either all of the measurements or a failure.
 pub fn Study.accepts(self, run: Run) -> Bool {
+  // A seed that has succeeded takes no other run.
+  claim if @measured.has(run.seed) { not result }
+
   if run.outcome is :measured(values) and values.size != @plan.targets.size { return false }
   @is_fresh(run.seed) or @failures.has(run.seed)
 }
@@ -114,6 +125,17 @@ pub fn Study.record(edit self, run: Run) {
     :failed(_) => identical(@measured, old @measured)
   }
 
+  // A seed is recovered just by succeeding while it's listed as failed.
+  claim @recovered
+    == if run.outcome is :measured(_) and (old @failures).has(run.seed) {
+      old @recovered + [run.seed]
+    } else {
+      old @recovered
+    }
+
+  // Runs that had counted stay counted.
+  claim every seed in old @counted { @counted.has(seed) }
+
   // A failed run moves no mean, unless it lets the successful runs that waited for it count.
   claim if run.outcome is :failed(_) and (old @waiting).is_empty() {
     identical(@estimates, old @estimates)
@@ -129,11 +151,27 @@ pub fn Study.record(edit self, run: Run) {
     :measured(values) => {
       if @failures.swap_remove(run.seed) is not none { @recovered.push(run.seed) }
       @measured = proof_only(@measured.with_entry(run.seed, values))
+      prove every index in 0..@estimates.size {
+        identical(
+          values_for(index, @counted, @measured),
+          values_for(index, @counted, old @measured),
+        )
+      }
 
       // A retry's turn may have come while its seed was failed.
       if run.seed < @first_unfinished {
         add_to_each(edit @estimates, values)
         @counted.push(run.seed)
+        prove every index, value in values {
+          identical(
+            values_for(index, @counted, @measured),
+            values_for(index, old @counted, @measured) + [value],
+          )
+        }
+
+        prove every index, estimate in @estimates {
+          estimate.summarizes(values_for(index, @counted, @measured))
+        }
       } else {
         @waiting[run.seed] = values
       }
@@ -146,12 +184,19 @@ pub fn Study.record(edit self, run: Run) {
     invariant every seed: Int {
       @is_fresh(seed) == ((old self).is_fresh(seed) and seed != run.seed)
     }
+
+    invariant if run.outcome is :failed(_) and (old @waiting).is_empty() {
+      @waiting.is_empty() and identical(@estimates, old @estimates)
+    }
   }
 }
 
 // Moves past the first unfinished seed, and returns true, if its run has now finished.
 fn Study.advance(edit self) -> Bool {
   claim every other: Int { @is_fresh(other) == (old self).is_fresh(other) }
+  claim if (old @waiting).is_empty() {
+    @waiting.is_empty() and identical(@estimates, old @estimates)
+  }
 
   seed = @first_unfinished
   if @waiting.swap_remove(seed) is some(values) {
@@ -167,6 +212,14 @@ fn Study.advance(edit self) -> Bool {
 
 fn add_to_each(edit estimates: [Estimate], values: [Value]) {
   require estimates.size == values.size
+  claim every index, estimate in estimates { estimate.count == (old estimates)[index].count + 1 }
+  claim every index, estimate in estimates {
+    every earlier: List<Value> {
+      if (old estimates)[index].summarizes(earlier) {
+        estimate.summarizes(earlier + [values[index]])
+      }
+    }
+  }
 
   for index, value in values { estimates[index].add(value) }
 }
