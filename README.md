@@ -51,9 +51,10 @@ A shutdown may reach the simulator before this program, so a run is saved only i
 | Option | Default | |
 |-|-|-|
 | `--timeout 30s` | 10m | The time limit for each run |
-| `--max-runs 200` | 1000 | The budget of runs for the whole study, including failed ones |
+| `--max-runs 200` | 1000 | The budget of seeds for the whole study, including failed ones. Retries use none of it |
 | `--max-time 8h` | none | The budget of time, which starts again when you resume |
 | `--jobs 4` | 1 | How many runs to do at once |
+| `--retry timed-out` | none | Failed seeds to try again, as below |
 
 When you resume, you may change the options, the tolerances, the confidence and the minimum. A change to the command, the list of measurements, the set of input files or the first seed is refused.
 
@@ -64,23 +65,49 @@ A study belongs to what its input files held when it began, whatever their dates
 
 In the table, *Runs needed* is how many runs that measurement's tolerance takes, going by how its values have varied. *Possible bias* is how far the mean would move if the failed runs had all given the most extreme value seen. It's a guide and not a bound. A measurement that gave the same value in every run shows +/- 0, and gets a warning, since a rare value may be still to come.
 
+## Trying failed seeds again
+
+If the longest echoes ran out of time, the answer is too low, and the report warns of it. This time limit is too short for the toy hall:
+
+    out/precise run --plan demo/hall.plan --journal slow.runs --timeout 50ms --max-runs 5 demo/hall.py {seed}
+
+To rescue the study and keep its good runs, resume it with `--retry timed-out` and a longer limit:
+
+    out/precise run --plan demo/hall.plan --journal slow.runs --retry timed-out --timeout 1m --jobs 4 demo/hall.py {seed}
+
+The report then lists the seeds that succeeded after failing:
+
+    Recovered: seeds 1, 2, 3, 4, 5.
+
+`--retry` chooses among the seeds that are listed as failed when the command starts. Without it, none is tried again.
+
+| WHICH | Takes |
+|-|-|
+| `all` | Every one, as after a licence server's outage |
+| `timed-out` | Those whose latest try ran out of time |
+| `5,6,31` | Those seeds, apart from any that have succeeded. If the study has no saved run for one, nothing is run, and the exit code is 2 |
+
+Each is tried once, lowest first, even if the study is already precise or has used up `--max-runs`. Fresh seeds follow if it isn't precise. The whole report goes by each seed's latest saved try, so the warning about bias goes once no seed is left failed. A retry that's cut short, as by Ctrl-C or `--max-time`, leaves its seed failed for its old reason, and the same command resumes.
+
 ## What's proved, and what's tested
 
 Proved, and where each proof stops:
-- **No seed is counted twice,** even in a study that's read back from a journal. That a journal reads back as it was written is only tested.
+- **No seed is counted twice,** even after retries, or in a study that's read back from a journal. A seed that has counted stays counted. That a journal reads back as it was written is only tested.
 - **Each mean and interval comes from just the values that the counted runs gave for that measurement,** each once, by Welford's running formulas. That those match the textbook's mean and interval is only tested, and so is matching a line of output to its measurement.
-- **A run that's recorded as failed adds no value to any mean,** and stays on the list of failures. A run gives values only if it exited with 0, its output was complete, and every measurement was read. Printing the list is only tested.
+- **A run that's recorded as failed adds no value to any mean,** and its seed stays on the list of failures, with its latest reason, until a success is recorded for it. Just then is it added to the recovered seeds. A run gives values only if it exited with 0, its output was complete, and every measurement was read. Printing the two lists is only tested.
+- **`--retry` chooses just the failed seeds that were asked for,** each once and lowest first, and never one that has succeeded. It refuses a list just when one of its seeds has neither succeeded nor failed. Reading the option, and that the chosen seeds are the ones that are run, are only tested.
 - **A successful run counts just when all earlier seeds have finished,** so quick runs can't crowd out slow ones.
 - **A report's last line begins with "Precise" just when the minimum has been reached and every interval is within its tolerance,** and otherwise with "Not precise". Its exit code is 0 in just the same case, unless a signal ends the program or the report can't be written. Apart from `--help`, nothing else exits with 0 or goes to standard output. The progress lines on standard error are only tested.
 - **The table has one row for each measurement, which says "ok" just when its interval is within its tolerance.** Once there's an interval, the row's mean and margin are that measurement's own. Rounding them, the other columns, the order of the rows and lining them up are only tested.
-- **The report has the warning about bias whenever a failed run has been recorded.**
+- **The report has the warning about bias whenever a seed is listed as failed.** That it goes with the last failure is only tested.
 - **A new run's line is added to the journal and synced before it counts,** and a run that can't be saved changes nothing in the study. What survives a crash is only tested.
 - **A run gets in line to be saved only if the latest reading of the input files gave each one the checksum that it had when `run` started.** That this reading comes after the run's end is only tested, and so are the checksums and comparing them with the journal's.
 
-Checked on every call: a run that's about to be saved has an unused seed, and either a failure or the right number of values. So does each run that's read back, whose checksum also has to match.
+Checked on every call: a run that's about to be saved has a seed that's unused or listed as failed, and either a failure or the right number of values. So does each run that's read back, whose checksum also has to match.
 
 Only tested:
 - The loop around the proved parts: that each run that ends is recorded, that a study goes on until it's precise or its budget ends, and that a shutdown neither counts nor fails a run that it cut short.
+- Retries: that every chosen seed is tried before a command ends, that no seed is run again after its success, and that the report is as if each latest try were the only one. That includes several jobs, signals, kills, power cuts and full disks.
 - The statistics, against published t tables and the textbook's formulas, and a study of 16,000 measurements against Python's results. The forecast, the possible bias and the warning about values that never varied are tested too.
 - Resuming after simulated kills, power cuts and full disks, several copies starting at once, and a report while a run is being saved.
 - Damaged journals: a last line that's cut anywhere, a wrong byte anywhere in the runs, and several damaged lines at the end.
