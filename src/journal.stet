@@ -97,6 +97,8 @@ pub fn Journal.record(edit self, run: Run) {
   // The run that counts is the one that was saved, and one that can't be saved changes nothing.
   claim before Study.record(_, recorded) { identical(recorded, run) }
   claim if succeeds { not @study.is_fresh(run.seed) } else { identical(@study, old @study) }
+  claim if succeeds { @study.failures.has(run.seed) == (run.outcome is :failed(_)) }
+  claim if succeeds { Study.record returned _ }
 
   @log.add(line_of(run))
   @log.sync()
