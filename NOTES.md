@@ -15,6 +15,8 @@ None.
 9. A run that a shutdown cut short is neither counted nor failed, if the program gets the signal within 0.1 s.
 10. No run is saved if a named input file differed, when the run ended, from what the study began with.
 11. Unless it's interrupted, `--max-time` ends or something goes wrong, a command with `--retry` ends only once every chosen seed has been tried.
+12. With `--csv`, a spreadsheet reads back just one row of seven cells for each measurement, with the same numbers as the ordinary table.
+13. `--csv` never changes which runs are done, what's saved, or the exit code.
 
 ## Other rules
 - Fresh seeds are those that the study hasn't used, in order, so that any run can be repeated by hand. That relies on the simulator giving independent results for neighboring seeds.
@@ -47,3 +49,5 @@ None.
 - Only one process runs a study at a time, and a second is refused at once.
 - A torn last line of the journal is dropped, and its seed is run again. If that line, or one that's deleted by hand, was a retry, the seed is failed for its old reason, and is run again only with `--retry`. Any damage to the last line alone looks the same, and is treated the same. So does an end that was cut off or overwritten with zeros, however many runs it held. Other damage, two runs on one line or another run for a seed after its success is refused with the first such line's number, and the file isn't changed. That includes two broken lines at the end, even if a power cut made them from one run, and they then have to be deleted by hand. A file that isn't a journal, even an empty one, is left alone.
 - A tolerance that would take over a trillion runs, such as a percentage of a mean of 0, is shown as out of reach. The study still goes on to its budget.
+- With `--csv`, standard output is only the values, so all that follows the ordinary table goes to standard error, which keeps rules 2 and 4. If that can't be written, it's lost, and the exit code stays the same.
+- Both forms of the table show a control character in a seat's or a band's name as U+FFFD, and leave out the invisible marks U+200E, U+200F and U+061C.
