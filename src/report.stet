@@ -14,10 +14,18 @@ pub fn full(study: Study) -> Text {
   claim result.ends_with("\n{verdict(study)}\n")
 
   rows = hardest_first(study)
-  var text = unicode.format_table(grid(study, rows), alignments) + "\n"
+  unicode.format_table(grid(study, rows), alignments) + "\n{summary(study, rows[0])}\n"
+}
+
+// All that follows the table, without the last line feed.
+fn summary(study: Study, hardest: Row) -> Text {
+  claim if not study.failures.is_empty() { result.contains(bias.headline) }
+  claim result.ends_with("\n{verdict(study)}")
+
+  var text = ""
   if not study.failures.is_empty() { text.add("{failed_runs(study)}\n{bias.warning(study)}\n") }
   if bias.same_value_warning(study) is some(warning) { text.add("{warning}\n\n") }
-  text + conclusion(study, rows[0])
+  text + conclusion(study, hardest)
 }
 
 // One line, for while the study is running.
@@ -134,7 +142,7 @@ pub fn reason(failure: Failure) -> Text {
 }
 
 fn conclusion(study: Study, hardest: Row) -> Text {
-  claim result.ends_with("\n{verdict(study)}\n")
+  claim result.ends_with("\n{verdict(study)}")
 
   var text = "Runs: {tally(study)}.\n"
   if not study.recovered.is_empty() {
@@ -147,7 +155,7 @@ fn conclusion(study: Study, hardest: Row) -> Text {
   }
 
   if not study.is_precise() { text.add("Forecast: {outlook(study, jobs: 1)}.\n") }
-  text + "{verdict(study)}\n"
+  text + verdict(study)
 }
 
 fn tally(study: Study) -> Text {
