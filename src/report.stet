@@ -4,8 +4,15 @@ import unicode
 import ./bias
 import ./forecast
 import ./outcome { Failure }
+import ./spreadsheet
 import ./study { Study }
 import ./wording
+
+// The forms of the table, and what each puts in a cell that has no number yet.
+pub table Format | no_number: Str {
+  ordinary       | "-"
+  csv            | ""
+}
 
 // The verdict comes last, where it's still on the screen after a long table.
 pub fn full(study: Study) -> Text {
@@ -16,6 +23,9 @@ pub fn full(study: Study) -> Text {
   rows = hardest_first(study)
   unicode.format_table(grid(study, rows), alignments) + "\n{summary(study, rows[0])}\n"
 }
+
+// Just the table, for a spreadsheet.
+pub fn as_csv(study: Study) -> Text { spreadsheet.encode(csv_grid(study, hardest_first(study))) }
 
 // All that follows the table, without the last line feed.
 fn summary(study: Study, hardest: Row) -> Text {
@@ -62,7 +72,13 @@ fn grid(study: Study, rows: [Row]) -> List<List<Text>> {
 
   var heading: List<Text> = ["Seat", "Band", "Mean", "+/-", "Tolerance", "Runs needed", "Interval"]
   if not study.failures.is_empty() { heading.push("Possible bias") }
-  [heading] + rows.map(row => cells(study, row) + bias_cells(study, row))
+  [heading] + rows.map(row => cells(study, row, :ordinary) + bias_cells(study, row))
+}
+
+// Formulas go by position, so there's never a column for possible bias.
+fn csv_grid(study: Study, rows: [Row]) -> List<List<Text>> {
+  heading: List<Text> = ["seat", "band", "mean", "margin", "tolerance", "runs_needed", "interval"]
+  [heading] + rows.map(row => cells(study, row, :csv))
 }
 
 const interval_column = 6
@@ -88,7 +104,7 @@ fn bias_cells(study: Study, row: Row) -> List<Text> {
   ["{wording.rounded(shift, shift)}{mark}"]
 }
 
-fn cells(study: Study, row: Row) -> List<Text> {
+fn cells(study: Study, row: Row, format: Format) -> List<Text> {
   claim is_true_of(result, study, row.index)
 
   target = study.plan.targets[row.index]
@@ -99,8 +115,14 @@ fn cells(study: Study, row: Row) -> List<Text> {
   }
 
   margin = estimate.margin(study.plan.confidence) else {
-    mean = if estimate.count == 0 { "-" } else { "{estimate.mean}" }
-    return [target.seat, target.band, mean, "-", tolerance, "-", "none yet"]
+    blank = format.no_number
+    mean = if estimate.count == 0 { blank } else { "{estimate.mean}" }
+    return [target.seat, target.band, mean, blank, tolerance, blank, "none yet"]
+  }
+
+  runs_needed = match row.runs_needed {
+    none => "out of reach"
+    some(runs) => if format is :csv { "{runs}" } else { runs.with_commas() }
   }
 
   [
@@ -109,7 +131,7 @@ fn cells(study: Study, row: Row) -> List<Text> {
     wording.rounded(estimate.mean, margin),
     wording.rounded(margin, margin),
     tolerance,
-    row.runs_needed?.with_commas() else "out of reach",
+    runs_needed,
     if study.is_met(row.index) { "ok" } else { "too wide" },
   ]
 }

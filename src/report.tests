@@ -1,3 +1,5 @@
+import csv
+import ./estimate { Amount, Value }
 import ./outcome { Outcome, Run }
 import ./samples { study_with, values }
 
@@ -234,4 +236,76 @@ test "apart from its list of recovered seeds, a report is as if each latest try 
   }
 
   expect full(study) == expected.join("\n") + "\n"
+}
+
+const csv_heading = "seat,band,mean,margin,tolerance,runs_needed,interval\n"
+
+test "a CSV cell is empty until it has a number, but a seat may be named -" {
+  plan_text = "- 125 2%"
+  expect as_csv(study_with(plan_text, [])) == csv_heading + "-,125,,,2%,,none yet\n"
+  expect as_csv(study_with(plan_text, [values([-1.0])])) == csv_heading + "-,125,-1,,2%,,none yet\n"
+}
+
+test "CSV has seven columns even after a failed run, and no commas between thousands" {
+  outcomes = [values([1.0, -1.0]), :failed(:timed_out), values([1.2, 1.0])]
+  study = study_with("A 125 0.005\nC 125 2%", outcomes)
+  expect full(study).contains("  3,076  too wide  0.0333 !\n")
+  expect as_csv(study) == """
+    seat,band,mean,margin,tolerance,runs_needed,interval
+    C,125,0.0,12.7,2%,out of reach,too wide
+    A,125,1.10,1.27,0.005,3076,too wide
+
+    """
+}
+
+// What a name is made of. A plan can't put a space or a line break in one.
+table Piece       | text: Str {
+  letter          | "Ä"
+  dash            | "-"
+  comma           | ","
+  quote           | `"`
+  semicolon       | ";"
+  equals          | "="
+  escape          | "\u{1b}"
+  zero_byte       | "\u{0}"
+  line_separator  | "\u{2028}"
+  direction_mark  | "\u{200e}"
+  byte_order_mark | "\u{feff}"
+}
+
+data Drawn { seat: List<Piece>, band: List<Piece>, tolerance: Amount, is_percent: Bool }
+
+test "CSV reads back as the ordinary table, but for the commas in thousands and the empty cells" (
+  targets: [Drawn; 3],
+  runs: [[Value; 3]?; 4],
+) {
+  var plan_text = "min-runs 2\n"
+  for index, Drawn { seat, band, tolerance, is_percent } in targets {
+    plan_text.add("{seat.map(piece => piece.text).join("")}{index} ")
+    plan_text.add("b{band.map(piece => piece.text).join("")} ")
+    plan_text.add("{tolerance}{if is_percent { "%" } else { "" }}\n")
+  }
+
+  study = study_with(plan_text, runs[..each(0..=4)].map(run => if run is some(given) {
+    :measured(copy given[..])
+  } else {
+    Outcome.failed(:timed_out)
+  }))
+
+  var expected = csv.rows(csv_heading, ',')
+  for line in full(study).lines()[1..=targets.size] {
+    // Two spaces or more part the columns.
+    var row = line.split_text("  ").map(cell => "{cell.trim()}").filter(cell => cell != "")
+    row.truncate(7)
+    row[5] = row[5].replace(",", "")
+    for column in [2, 3, 5] {
+      if row[column] == "-" { row[column] = "" }
+    }
+
+    expected.push(row)
+  }
+
+  text = as_csv(study)
+  expect csv.rows(text, ',') == expected
+  expect text.starts_with(csv_heading) and text.count("\n") == expected.size and not text.has('\r')
 }
