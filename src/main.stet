@@ -28,6 +28,7 @@ data RunOptions {
   max_time: TimeLimit?,       // the budget of time, from now
   jobs: Positive = 1,         // how many runs to do at once
   retry: Which?,              // failed seeds to try again: all, timed-out or a list such as 5,6,31
+  csv: Bool,                  // print the table as comma-separated values, and the rest to stderr
   program: cli.Setting,       // the simulator
   arguments: cli.Rest,        // its arguments, with {seed} where the seed goes
 }
@@ -35,6 +36,7 @@ data RunOptions {
 data ReportOptions {
   plan: cli.File,     // the measurements and their tolerances
   journal: cli.File,  // where the runs are saved
+  csv: Bool,          // print the table as comma-separated values, and the rest to stderr
 }
 
 type TimeLimit = Duration where it > 0s, "has to be more than 0s"
@@ -63,7 +65,7 @@ claim never uses Stdout except [print_report, cli.read, cli.report]
 
 fn main() -> u8 {
   claim print_report.calls.size <= 1
-  claim every print_report(_) returned code { result == code }
+  claim every print_report(_, _) returned code { result == code }
 
   // Only --help can exit with 0 and no report.
   claim if result == 0 { print_report returned _ or cli.report called }
@@ -116,7 +118,7 @@ fn run_study(options: RunOptions) -> u8 fails Trouble {
       runner.run(edit journal, setup, inputs, budget, retries)
     })
 
-    exit_code = print_report(journal.study)
+    exit_code = print_report(journal.study, options.csv)
     if received is some(signal) { Signals.exit_with_signal(signal) }
     exit_code
   } catch e {
@@ -138,7 +140,7 @@ fn report_study(options: ReportOptions) -> u8 fails Trouble {
   claim if succeeds { last print_report returned code and result == code }
 
   plan = read_plan(options.plan.path())
-  print_report(journal.read(options.journal.path(), plan)) catch e {
+  print_report(journal.read(options.journal.path(), plan), options.csv) catch e {
     fail match e {
       Unusable(why) => journal_trouble(options.journal.text(), why)
       io.Error(error) => file_trouble(error)
@@ -146,11 +148,19 @@ fn report_study(options: ReportOptions) -> u8 fails Trouble {
   }
 }
 
-fn print_report(study: Study) -> u8 {
+fn print_report(study: Study, as_csv: Bool) -> u8 {
   claim if succeeds { (result == 0) == study.is_precise() }
-  claim if succeeds { io.printed() == report.full(study) }
+  claim if succeeds {
+    io.printed() == if as_csv { report.as_csv(study) } else { report.full(study) }
+  }
 
-  io.write_stdout(report.full(study))
+  if as_csv {
+    io.write_stdout(report.as_csv(study))
+    io.print_error(report.beside_csv(study))
+  } else {
+    io.write_stdout(report.full(study))
+  }
+
   if study.is_precise() { Exit.precise.code } else { Exit.not_precise.code }
 }
 

@@ -37,7 +37,9 @@ fn run_line(options: Str) -> Text {
 
 fn run(options: Str = "") -> CommandResult { run_command(run_line(options)) }
 
-fn show() -> CommandResult { run_command("report --plan plan --journal runs") }
+fn show(options: Str = "") -> CommandResult {
+  run_command("report --plan plan --journal runs {options}")
+}
 
 fn seeds_started() -> Text { Exec.calls.map(words => words[2]).join(" ") }
 
@@ -1045,5 +1047,133 @@ test "over any commands, just the chosen seeds are tried again, first, and each 
       expect result.exit_code == if study.is_precise() { 0 } else { 1 }
       expect result.stdout == show().stdout
     }
+  })
+}
+
+const csv_heading = "seat,band,mean,margin,tolerance,runs_needed,interval\n"
+
+test "--csv prints just the table, for `run` and `report`, and can be dropped on resuming" {
+  with_simulator(() => {
+    write_file("plan", "min-runs 2\nA 125 5\nB 1k 20%\n")
+    prints(1, "A 125 1.0\nB 1k 2.0")
+    prints(2, "A 125 1.2\nB 1k 2.1")
+    prints(3, "A 125 1.1\nB 1k 2.3")
+    values = csv_heading + "B,1k,2.133,0.379,20%,3,ok\nA,125,1.100,0.248,5,2,ok\n"
+    rest = """
+      Runs: 3 counted, 0 failed.
+      Most work: B 1k.
+      Precise: every interval is within its tolerance at 95% confidence.
+
+      """
+
+    first = run("--csv")
+    expect first.exit_code == 0 and first.stdout == values and first.stderr.ends_with(rest)
+    expect run_command("report --csv --plan plan --journal runs")
+      == CommandResult { stdout: values, stderr: rest }
+
+    resumed = run()
+    expect resumed.exit_code == 0 and resumed.stdout == """
+      Seat  Band   Mean    +/-  Tolerance  Runs needed  Interval
+      B     1k    2.133  0.379        20%            3  ok
+      A     125   1.100  0.248          5            2  ok
+
+      {rest}
+      """
+
+    write_file("plan", "min-runs 1\nA 125 5\nB 1k 20%\n")
+    refused = refusal("line 1 of the plan: min-runs has to be a whole number, and at least 2")
+    expect show("--csv") == refused and run("--csv") == refused
+  })
+}
+
+test "--csv leaves a cell empty until it has a number, and puts no commas between thousands" {
+  with_simulator(() => {
+    write_file("plan", "min-runs 2\nA 125 0.005\nB 125 0.5\nC 125 2%\n")
+    prints(1, "A 125 1.0\nB 125 2.0\nC 125 -1")
+    prints(2, "A 125 1.2\nB 125 2.02\nC 125 1")
+    first = run("--csv --max-runs 1")
+    expect first.exit_code == 1 and first.stdout == csv_heading + """
+      A,125,1,,0.005,,none yet
+      B,125,2,,0.5,,none yet
+      C,125,-1,,2%,,none yet
+
+      """
+
+    second = run("--csv --max-runs 2")
+    expect second.exit_code == 1 and second.stdout == csv_heading + """
+      C,125,0.0,12.7,2%,out of reach,too wide
+      A,125,1.10,1.27,0.005,3076,too wide
+      B,125,2.010,0.127,0.5,2,ok
+
+      """
+  })
+}
+
+test "--csv quotes just the names that have a comma or a quote" {
+  with_simulator(() => {
+    write_file("plan", "min-runs 2\n- C#4 5\nBox\"2\" 1,5k 5\nRow,Ä 125 5\n")
+    prints(1, "- C#4 -3.0\nBox\"2\" 1,5k 1.5\nRow,Ä 125 1.0")
+    prints(2, "- C#4 -3.4\nBox\"2\" 1,5k 1.6\nRow,Ä 125 1.2")
+    result = run("--csv")
+    expect result.exit_code == 0
+      and result.stdout.lines()[1..] == [
+        `-,C#4,-3.20,2.54,5,2,ok`,
+        `"Box""2""","1,5k",1.550,0.635,5,2,ok`,
+        `"Row,Ä",125,1.10,1.27,5,2,ok`,
+      ]
+  })
+}
+
+test "--csv after the simulator is the simulator's" {
+  with_simulator(() => {
+    write_file("plan", "min-runs 2\nA 125 5\n")
+    for index, value in ["1.0", "1.2"] {
+      Exec.register("sim", Script { steps: [:stdout("A 125 {value}\n")] }, ["{index + 1}", "--csv"])
+    }
+
+    result = run_command("{run_line("")} --csv")
+    expect Exec.calls.all(words => words.last() == "--csv")
+    expect result.exit_code == 0 and result.stdout == """
+      Seat  Band  Mean   +/-  Tolerance  Runs needed  Interval
+      A     125   1.10  1.27          5            2  ok
+
+      Runs: 2 counted, 0 failed.
+      Most work: A 125.
+      Precise: every interval is within its tolerance at 95% confidence.
+
+      """
+  })
+}
+
+test "with --csv, the failed seeds and the warnings go to standard error" {
+  with_simulator(() => {
+    write_file("plan", "min-runs 2\nA 125 5\nB 125 1\n")
+    prints(1, "A 125 1.0\nB 125 3")
+    prints(2, "no licence")
+    prints(3, "A 125 1.2\nB 125 3")
+    early = run("--csv --max-runs 2").stderr
+    expect early.contains("\nWarning: failed runs could bias") and not early.contains("--csv")
+
+    rest = """
+      Failed runs:
+        seed 2: no value for A 125 and 1 more
+
+      Warning: failed runs could bias the answer.
+        1 of 3 runs failed (33.3%), and the intervals only describe the others.
+        Possible bias is how far a mean would move if the failed runs had all given the most
+        extreme value seen so far. Their real values could be further out still.
+        To see each measurement's possible bias, use report without --csv.
+
+      Warning: B 125 gave the same value in every run, so its interval may be too narrow.
+
+      Runs: 2 counted, 1 failed.
+      Most work: A 125.
+      Precise: every interval is within its tolerance at 95% confidence, but failed runs may bias it.
+
+      """
+    values = csv_heading + "A,125,1.10,1.27,5,2,ok\nB,125,3,0,1,2,ok\n"
+    result = run("--csv")
+    expect result.exit_code == 0 and result.stdout == values and result.stderr.ends_with(rest)
+    expect show("--csv") == CommandResult { stdout: values, stderr: rest }
   })
 }

@@ -9,9 +9,9 @@ import ./study { Study }
 import ./wording
 
 // The forms of the table, and what each puts in a cell that has no number yet.
-pub table Format | no_number: Str {
-  ordinary       | "-"
-  csv            | ""
+table Format | no_number: Str {
+  ordinary   | "-"
+  csv        | ""
 }
 
 // The verdict comes last, where it's still on the screen after a long table.
@@ -21,19 +21,30 @@ pub fn full(study: Study) -> Text {
   claim result.ends_with("\n{verdict(study)}\n")
 
   rows = hardest_first(study)
-  unicode.format_table(grid(study, rows), alignments) + "\n{summary(study, rows[0])}\n"
+  unicode.format_table(grid(study, rows), alignments) + "\n{summary(study, rows[0], :ordinary)}\n"
 }
 
 // Just the table, for a spreadsheet.
 pub fn as_csv(study: Study) -> Text { spreadsheet.encode(csv_grid(study, hardest_first(study))) }
 
+// The rest of the report, which has no place in a spreadsheet.
+pub fn beside_csv(study: Study) -> Text { summary(study, hardest_first(study)[0], :csv) }
+
 // All that follows the table, without the last line feed.
-fn summary(study: Study, hardest: Row) -> Text {
+fn summary(study: Study, hardest: Row, format: Format) -> Text {
   claim if not study.failures.is_empty() { result.contains(bias.headline) }
   claim result.ends_with("\n{verdict(study)}")
 
   var text = ""
-  if not study.failures.is_empty() { text.add("{failed_runs(study)}\n{bias.warning(study)}\n") }
+  if not study.failures.is_empty() {
+    text.add("{failed_runs(study)}\n{bias.warning(study)}")
+    if format is :csv and study.counted.size >= 2 {
+      text.add("  To see each measurement's possible bias, use report without --csv.\n")
+    }
+
+    text.add("\n")
+  }
+
   if bias.same_value_warning(study) is some(warning) { text.add("{warning}\n\n") }
   text + conclusion(study, hardest)
 }
