@@ -1177,3 +1177,50 @@ test "with --csv, the failed seeds and the warnings go to standard error" {
     expect show("--csv") == CommandResult { stdout: values, stderr: rest }
   })
 }
+
+test "after a signal, --csv prints the values so far, and the warning" {
+  with_simulator(() => {
+    script_seed(2, Script { code: 9 })
+    signal = each(SignalKind.int, :term, :hup)
+    process = start_command(run_line("--csv"))
+    wait(15s)
+    process.signal(signal)
+    expect process.wait_for_exit(5s) == Int(signal.exit_code())
+    expect process.stdout() == csv_heading + "A1,125,1,,0.5,,none yet\nA1,250,2.01,,0.5,,none yet\n"
+    expect process.stderr().contains("\nWarning: failed runs could bias the answer.\n")
+  })
+}
+
+test "with --csv, a study that ends in trouble prints not even a heading" {
+  with_simulator(() => {
+    expect show("--csv") == refusal("runs: no such file or folder")
+    script_seed(3, Script { runnable: false })
+    result = run("--csv")
+    expect result.exit_code == 2 and result.stdout.is_empty() and saved_study().counted == [1, 2]
+  })
+}
+
+test "adding or dropping --csv changes no run, nothing that's saved and no exit code" (
+  sittings: [(Bool, Bool, Jobs, [Fate; 6]); 2],
+) {
+  with_simulator(() => {
+    write_file("plan", "min-runs 2\nA1 125 0.5")
+    for (has_csv, retries, max_runs, fates) in sittings {
+      for index, fate in fates {
+        script_seed(index + 1, Script {
+          code: if fate is :crash { 1 } else { 0 },
+          steps: [:sleep(1s), :stdout("A1 125 {Int(fate)}\n")],
+        })
+      }
+
+      options = "--max-runs {max_runs} {if retries { "--retry all" } else { "" }}"
+      start = Exec.calls.size
+      plain = run_command("run --plan plan --journal plain {options} sim --seed \{seed}")
+      middle = Exec.calls.size
+      result = run(if has_csv { "--csv {options}" } else { options })
+      expect Exec.calls[middle..] == Exec.calls[start..middle]
+      expect read_file("runs") == read_file("plain")
+      expect result.exit_code == plain.exit_code and show("--csv").exit_code == plain.exit_code
+    }
+  })
+}

@@ -122,3 +122,18 @@ sleep 5
 kill -CONT "$study"
 wait "$study"
 expect_text out 'Runs: 3 counted, 0 failed.'
+
+echo "--csv keeps its values and its exit code when standard error is full, closed or unread"
+printf 'seat,band,mean,margin,tolerance,runs_needed,interval\nA1,125,0.67,1.43,5,3,ok\n' > expected.csv
+mkfifo unread
+exec 3<> unread 4> unread 3<&-
+for errors in '2> /dev/full' '2>&-' '2>&4'; do
+  expect_exit 0 sh -c "\"\$0\" report --plan plan --journal suspended --csv $errors" "$PROGRAM"
+  cmp out expected.csv
+done
+exec 4>&-
+
+echo "a table that can't be written exits with 2 in either form"
+for option in '' --csv; do
+  expect_exit 2 sh -c "\"\$0\" report --plan plan --journal suspended $option > /dev/full" "$PROGRAM"
+done

@@ -1,9 +1,9 @@
 #!/usr/bin/env python3
 """Kills a large study again and again, and checks its table against Python's statistics.
 
-Then it does the same while the failed seeds are retried.
+Then it does the same while the failed seeds are retried. Both times, --csv has to match the table.
 """
-import math, os, random, re, signal, statistics, subprocess, time
+import csv, math, os, random, re, signal, statistics, subprocess, time
 
 SEATS, BANDS, RUNS = 2000, (63, 125, 250, 500, 1000, 2000, 4000, 8000), 140
 NAMES = [(f"S{seat}", str(band)) for seat in range(SEATS) for band in BANDS]
@@ -83,10 +83,21 @@ def check_table(report):
     assert work == sorted(work, reverse=True)
 
 
+def check_csv(report):
+    result = subprocess.run([command[0], "report", "--plan", "plan", "--journal", "runs", "--csv"],
+                            capture_output=True, text=True)
+    assert result.returncode == 1, result.stderr
+    table, _, rest = report.partition("\n\n")
+    rows = list(csv.reader(result.stdout.splitlines()))
+    assert rows[1:] == [re.split("  +", line)[:7] for line in table.splitlines()[1:]]
+    assert [line for line in result.stderr.splitlines() if "--csv" not in line] == rest.splitlines()
+
+
 report = interrupt_and_finish(command, 3_000_000)
 assert "Runs: 121 counted, 19 failed." in report, report[-2000:]
 assert [int(seed) for seed in re.findall(r"seed (\d+): no value", report)] == failed
 check_table(report)
+check_csv(report)
 
 # A seed that had succeeded would now fail if it were run again.
 for seed in range(1, RUNS + 1):
@@ -100,3 +111,4 @@ report = interrupt_and_finish(command[:2] + ["--retry", "all"] + command[2:], 20
 recovered = ", ".join(str(seed) for seed in failed)
 assert f"Runs: 140 counted, 0 failed.\nRecovered: seeds {recovered}.\n" in report, report[-2000:]
 check_table(report)
+check_csv(report)
