@@ -154,6 +154,8 @@ fn print_report(study: Study, as_csv: Bool) -> u8 {
     io.printed() == if as_csv { report.as_csv(study) } else { report.full(study) }
   }
 
+  claim if succeeds and as_csv { io.print_error(report.beside_csv(study)) called }
+
   if as_csv {
     io.write_stdout(report.as_csv(study))
     io.print_error(report.beside_csv(study))

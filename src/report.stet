@@ -25,10 +25,19 @@ pub fn full(study: Study) -> Text {
 }
 
 // Just the table, for a spreadsheet.
-pub fn as_csv(study: Study) -> Text { spreadsheet.encode(csv_grid(study, hardest_first(study))) }
+pub fn as_csv(study: Study) -> Text {
+  claim result == spreadsheet.encode(csv_grid(study, hardest_first(study)))
+
+  spreadsheet.encode(csv_grid(study, hardest_first(study)))
+}
 
 // The rest of the report, which has no place in a spreadsheet.
-pub fn beside_csv(study: Study) -> Text { summary(study, hardest_first(study)[0], :csv) }
+pub fn beside_csv(study: Study) -> Text {
+  claim if not study.failures.is_empty() { result.contains(bias.headline) }
+  claim result.ends_with("\n{verdict(study)}")
+
+  summary(study, hardest_first(study)[0], :csv)
+}
 
 // All that follows the table, without the last line feed.
 fn summary(study: Study, hardest: Row, format: Format) -> Text {
@@ -88,6 +97,9 @@ fn grid(study: Study, rows: [Row]) -> List<List<Text>> {
 
 // Formulas go by position, so there's never a column for possible bias.
 fn csv_grid(study: Study, rows: [Row]) -> List<List<Text>> {
+  claim result.size == rows.size + 1 and every line in result { line.size == 7 }
+  claim every position, row in rows { is_true_of(result[position + 1], study, row.index) }
+
   heading: List<Text> = ["seat", "band", "mean", "margin", "tolerance", "runs_needed", "interval"]
   [heading] + rows.map(row => cells(study, row, :csv))
 }
@@ -116,7 +128,7 @@ fn bias_cells(study: Study, row: Row) -> List<Text> {
 }
 
 fn cells(study: Study, row: Row, format: Format) -> List<Text> {
-  claim is_true_of(result, study, row.index)
+  claim result.size == 7 and is_true_of(result, study, row.index)
 
   target = study.plan.targets[row.index]
   estimate = study.estimates[row.index]
@@ -145,6 +157,21 @@ fn cells(study: Study, row: Row, format: Format) -> List<Text> {
     runs_needed,
     if study.is_met(row.index) { "ok" } else { "too wide" },
   ]
+}
+
+// The two forms of a row differ only where there's no number yet, and in the commas in thousands.
+pub proof fn forms_agree(study: Study, row: Row) {
+  claim if cells(study, row, :ordinary) returns ordinary
+      and cells(study, row, :csv) returns in_csv {
+    every column, cell in in_csv {
+      cell == ordinary[column]
+        or (column is 2 | 3 | 5 and ordinary[column] == "-" and cell == "")
+        or (column == 5
+          and row.runs_needed is some(runs)
+          and ordinary[column] == runs.with_commas()
+          and cell == "{runs}")
+    }
+  }
 }
 
 // Every failed seed, with those that failed in the same way on one line.
