@@ -55,6 +55,7 @@ A shutdown may reach the simulator before this program, so a run is saved only i
 | `--max-time 8h` | none | The budget of time, which starts again when you resume |
 | `--jobs 4` | 1 | How many runs to do at once |
 | `--retry timed-out` | none | Failed seeds to try again, as below |
+| `--csv` | off | Print the table for a spreadsheet, as below. `report` takes it too |
 
 When you resume, you may change the options, the tolerances, the confidence and the minimum. A change to the command, the list of measurements, the set of input files or the first seed is refused.
 
@@ -64,6 +65,23 @@ A study belongs to what its input files held when it began, whatever their dates
 - A change to a file that the plan doesn't name. So name the simulator too, if you may edit it.
 
 In the table, *Runs needed* is how many runs that measurement's tolerance takes, going by how its values have varied. *Possible bias* is how far the mean would move if the failed runs had all given the most extreme value seen. It's a guide and not a bound. A measurement that gave the same value in every run shows +/- 0, and gets a warning, since a rare value may be still to come.
+
+## The table for a spreadsheet
+
+With `--csv`, standard output is only comma-separated values. `run` takes it too, and you can add it or drop it when you resume.
+
+    out/precise report --plan demo/hall.plan --journal hall.runs --csv > hall.csv
+
+There's a line for each measurement, in the ordinary table's order, and always these seven columns:
+
+    seat,band,mean,margin,tolerance,runs_needed,interval
+    balcony,125Hz,2.4309,0.0297,0.03,85,ok
+    balcony,4kHz,1.3991,0.0184,2%,39,ok
+    ...
+
+Each cell has the ordinary table's text, and `margin` is its `+/-`. But `runs_needed` has no commas between thousands, a cell with no number yet is empty, and a cell with a comma or a double quote is put in quotes, with each of its own doubled. The file is UTF-8, with line feeds and no byte-order mark. Names aren't altered for the spreadsheet, which may take one such as `=A1` for a formula, or `1-2` for a date.
+
+**The file doesn't say that runs failed.** The failed seeds, the warnings and the verdict go to standard error, so they stay on your screen. *Possible bias* is only in the ordinary table.
 
 ## Trying failed seeds again
 
@@ -97,9 +115,10 @@ Proved, and where each proof stops:
 - **A run that's recorded as failed adds no value to any mean,** and its seed stays on the list of failures, with its latest reason, until a success is recorded for it. Just then is it added to the recovered seeds. A run gives values only if it exited with 0, its output was complete, and every measurement was read. Printing the two lists is only tested.
 - **`--retry` chooses just the failed seeds that were asked for,** each once and lowest first, and never one that has succeeded. It refuses a list just when one of its seeds has neither succeeded nor failed. Reading the option, and that the chosen seeds are the ones that are run, are only tested.
 - **A successful run counts just when all earlier seeds have finished,** so quick runs can't crowd out slow ones.
-- **A report's last line begins with "Precise" just when the minimum has been reached and every interval is within its tolerance,** and otherwise with "Not precise". Its exit code is 0 in just the same case, unless a signal ends the program or the report can't be written. Apart from `--help`, nothing else exits with 0 or goes to standard output. The progress lines on standard error are only tested.
+- **A report's last line begins with "Precise" just when the minimum has been reached and every interval is within its tolerance,** and otherwise with "Not precise". With `--csv`, that line goes to standard error. Its exit code is 0 in just the same case, unless a signal ends the program or the report can't be written. Apart from `--help`, nothing else exits with 0 or goes to standard output. The progress lines on standard error are only tested.
 - **The table has one row for each measurement, which says "ok" just when its interval is within its tolerance.** Once there's an interval, the row's mean and margin are that measurement's own. Rounding them, the other columns, the order of the rows and lining them up are only tested.
-- **The report has the warning about bias whenever a seed is listed as failed.** That it goes with the last failure is only tested.
+- **With `--csv`, each measurement gets one row of seven cells, which are the ordinary table's,** apart from the empty cells and the commas in thousands. Turning those cells into lines, with their quotes, is only tested, by reading them back with two CSV readers. So is that `--csv` changes no run and nothing that's saved.
+- **The report has the warning about bias whenever a seed is listed as failed,** on standard error with `--csv`. That it goes with the last failure is only tested.
 - **A new run's line is added to the journal and synced before it counts,** and a run that can't be saved changes nothing in the study. What survives a crash is only tested.
 - **A run gets in line to be saved only if the latest reading of the input files gave each one the checksum that it had when `run` started.** That this reading comes after the run's end is only tested, and so are the checksums and comparing them with the journal's.
 
