@@ -109,25 +109,30 @@ Each is tried once, lowest first, even if the study is already precise or has us
 
 ## What's proved, and what's tested
 
+The proofs below rely on two things that are only tested: reading the input (the plan, the options, the simulator's output and the journal), and working out how wide an interval is.
+
 Proved, and where each proof stops:
-- **No seed is counted twice,** even after retries, or in a study that's read back from a journal. A seed that has counted stays counted. That a journal reads back as it was written is only tested.
-- **Each mean and interval comes from just the values that the counted runs gave for that measurement,** each once, by Welford's running formulas. That those match the textbook's mean and interval is only tested, and so is matching a line of output to its measurement.
-- **A run that's recorded as failed adds no value to any mean,** and its seed stays on the list of failures, with its latest reason, until a success is recorded for it. Just then is it added to the recovered seeds. A run gives values only if it exited with 0, its output was complete, and every measurement was read. Printing the two lists is only tested.
-- **`--retry` chooses just the failed seeds that were asked for,** each once and lowest first, and never one that has succeeded. It refuses a list just when one of its seeds has neither succeeded nor failed. Reading the option, and that the chosen seeds are the ones that are run, are only tested.
-- **A successful run counts just when all earlier seeds have finished,** so quick runs can't crowd out slow ones.
-- **A report's last line begins with "Precise" just when the minimum has been reached and every interval is within its tolerance,** and otherwise with "Not precise". With `--csv`, that line goes to standard error. Its exit code is 0 in just the same case, unless a signal ends the program or the report can't be written. Apart from `--help`, nothing else exits with 0 or goes to standard output. The progress lines on standard error are only tested.
-- **The table has one row for each measurement, which says "ok" just when its interval is within its tolerance.** Once there's an interval, the row's mean and margin are that measurement's own. Rounding them, the other columns, the order of the rows and lining them up are only tested.
-- **With `--csv`, each measurement gets one row of seven cells, which are the ordinary table's,** apart from the empty cells and the commas in thousands. Turning those cells into lines, with their quotes, is only tested, by reading them back with two CSV readers. So is that `--csv` changes no run and nothing that's saved.
-- **The report has the warning about bias whenever a seed is listed as failed,** on standard error with `--csv`. That it goes with the last failure is only tested.
-- **A new run's line is added to the journal and synced before it counts,** and a run that can't be saved changes nothing in the study. What survives a crash is only tested.
-- **A run gets in line to be saved only if the latest reading of the input files gave each one the checksum that it had when `run` started.** That this reading comes after the run's end is only tested, and so are the checksums and comparing them with the journal's.
+- **No seed is counted twice,** even after retries or resuming. A seed that has counted stays counted.
+- **Each mean and interval comes from just the values that the counted runs gave for that measurement,** each taken once.
+- **A run succeeds only if it exited with 0 and its output was complete.** It also needs every measurement. That check is proved, but spotting that one is missing from the output is only tested.
+- **A run that's recorded as failed adds nothing to any mean.** Its seed stays listed as failed, with its latest reason, until it succeeds, and only then is it listed as recovered. Printing the two lists is only tested.
+- **`--retry` chooses just the failed seeds that you asked for,** each once and lowest first. It refuses a list exactly when one of its seeds has no saved run.
+- **A successful run counts as soon as every earlier seed has succeeded or failed, and no sooner.** A run that times out has failed, so a time limit can still leave the slow runs out of the answer.
+- **The verdict is "Precise" exactly when the minimum number of runs has counted and every interval is within its tolerance.** Otherwise it's "Not precise". It's the report's last line.
+- **The exit code is 0 exactly when the verdict is "Precise",** unless a signal ends the program or the report can't be written. Only a report or `--help` exits with 0 or goes to standard output.
+- **The table has one row for each measurement, which says "ok" exactly when its interval is within its tolerance.** Once there's an interval, the row's mean and margin are that measurement's own. Rounding, the other columns, the order of the rows and the layout are only tested.
+- **With `--csv`, the same holds, and each row has seven cells.** That all seven match the ordinary table's, and that they read back from the file, are only tested. So is that `--csv` changes no run and nothing that's saved.
+- **You're warned of bias whenever a seed is listed as failed.** With `--csv`, the warning and the verdict go to standard error. That the warning stops once no seed is left failed is only tested.
+- **A run is written to the journal and synced to the disk before it counts.** One that can't be saved changes nothing in the study. What survives a crash is only tested.
+
+Partly proved: **no run is saved if an input file differed when it ended.** What's proved is that the latest check of the files has passed whenever a finished run is kept for saving. That this check comes after the run's end, covers every file in the plan, and compares each with what the study began with is only tested.
 
 Checked on every call: a run that's about to be saved has a seed that's unused or listed as failed, and either a failure or the right number of values. So does each run that's read back, whose checksum also has to match.
 
 Only tested:
 - The loop around the proved parts: that each run that ends is recorded, that a study goes on until it's precise or its budget ends, and that a shutdown neither counts nor fails a run that it cut short.
-- Retries: that every chosen seed is tried before a command ends, that no seed is run again after its success, and that the report is as if each latest try were the only one. That includes several jobs, signals, kills, power cuts and full disks.
-- The statistics, against published t tables and the textbook's formulas, and a study of 16,000 measurements against Python's results. The forecast, the possible bias and the warning about values that never varied are tested too.
+- Retries: that just the chosen seeds are tried again, that all are tried before a command ends, that no seed is run again after its success, and that the report is as if each latest try were the only one. That includes several jobs, signals, kills, power cuts and full disks.
+- The statistics, against published t tables and the textbook's formulas, and a study of 16,000 measurements against Python's results. The forecast, the progress lines, the possible bias and the warning about values that never varied are tested too.
 - Resuming after simulated kills, power cuts and full disks, several copies starting at once, and a report while a run is being saved.
 - Damaged journals: a last line that's cut anywhere, a wrong byte anywhere in the runs, and several damaged lines at the end.
 - Input files that are edited, emptied, removed or put back, between sittings and at any moment around the ends of several runs.
