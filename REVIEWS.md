@@ -23,3 +23,31 @@ The owner has already accepted these limits, and they're as described:
 - A run that was cut short counted when the program's signal came 0.3 s later. At 0.02 s it didn't.
 - SIGKILL to both the program and a run's watcher left the run's child going.
 - A progress line such as `A 125 tracing...` fails a run that goes on to print `A 125 1`.
+
+## 2027-01-08, second review, at 94172f5
+
+**No bug found.** This one looked where the first didn't, mostly on the release build:
+- A shell on a terminal: Ctrl-C once, twice and through `tee`, Ctrl-\\, Ctrl-S, Ctrl-Z and then `bg` or `kill`, closing the terminal, and simulators that use it.
+- Suspending every process at once, as a batch system does. Nine kinds of signal, sent to the program or to all of its processes. Starting with signals ignored or blocked. Runs that end while the program is held past their time limit or the time budget.
+- Simulators that print values on SIGTERM, close their output, print through a late helper, sit behind `timeout` or `setsid`, are rewritten during a study, or are themselves a study.
+- 281 errors injected into the main thread's system calls, one for each resumed study, and a limit on file size. No saved run was lost. An error injected into the reading of a run's pipe failed that run, and a thread that couldn't start gave a clear message but exit code 102.
+- Journals that are hard-linked, have a 255-byte name, get the report appended, or are a folder, a pipe or the plan.
+- 3,000 error messages of odd bytes, and values from 5e-324 to 1e300. Each gave the same report once read back from the journal. Plans with odd line ends, spaces and encodings.
+- Size: 1,000 jobs keep to their time limits and the time budget. With a 300 MB input file, 200 runs at once take 10 s. With 20,000 input files, 8 runs take 3 s.
+
+### For the owner to decide
+Each of these was seen, and could hurt a user. None breaks a rule as it's written. The first review's five are still open.
+
+6. **Should the user be told that the simulator gets no standard input?** With `2` in the file `hall`, `run … sh -c 'read a; echo A 125 ${a:-1}.0$0' {seed} < hall` read nothing and used its default hall. It was "Precise" at 1.0200 ± 0.0248 with no warning, though that hall's mean is 2.02. Neither README.md nor NOTES.md says so. A hall that's passed as `/dev/fd/7` doesn't arrive either, but those runs fail.
+7. **Should a bare carriage return in a plan end a line, or be refused?** It does end one in the simulator's output. The plan `A 125 5 # front\rB 125 0.1\rmin-runs 20\r` is read as one measurement and a long comment. With each value equal to its seed, it was "Precise" after 10 runs, with no row for B and exit code 0. With line feeds, B is too wide and the exit code is 1. Without the comment the plan is refused, and CRLF works.
+8. **Should README.md or the verdict say that "95% confidence" is too hopeful?** Only NOTES.md does, and its figures are right. In 1,000 studies of exponential values with a mean of 1 and a tolerance of 0.4, 113 intervals missed the true mean, and 102 of those were too low. With `min-runs 2`, 227 missed.
+9. **Should a run's time limit include waiting for this program to read its output?** It reads about 200 MB a second over all jobs. With `--jobs 32 --timeout 5s`, all 32 runs that each printed 75 MB "ran out of time". With one job all counted, and all 32 print that much into `cat` in 0.3 s.
+10. **Should a command say that chosen seeds were left untried?** Seed 1 outlasted `--max-time`, and seed 2 would have succeeded at once. Three sittings of `--retry all --max-time 1s` each tried only seed 1, and exited with 0. Seed 2 kept its old "exit code 1", which reads as if it had failed again. Also, `--retry 1 --retry 2` tries only seed 2, without a word.
+11. **Should `report` say that an input file has changed?** After the hall was edited, it gave the old hall's table, "Precise" and exit code 0. NOTES.md says that it reads no input file, but it's README.md's way to make the spreadsheet.
+
+These limits are as README.md and NOTES.md describe them:
+- A run of 2.6 s counted under a limit of 1.5 s, while Ctrl-S held the terminal.
+- A seat named `#1` is a comment, so the study is "Precise" without it.
+- A value that's 90 on every 20th seed and otherwise 1 was "Precise" after 3 runs, with the warning that nothing varied.
+- Possible bias is 0 when the only failure follows an unfinished seed.
+- A value on a line of 70,000 bytes is missing, and two seats that differ only in a control character get the same name in the table.
