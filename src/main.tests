@@ -202,6 +202,34 @@ test "a journal whose last three runs are damaged is refused, until they're dele
   })
 }
 
+test "a journal with a second study joined to it is refused, with advice that keeps them apart" {
+  with_simulator(() => {
+    first = [
+      `bc6e749a {"command":["cat","o{seed}"],"first_seed":1,"measurements":["A 125"],"input_files":{}}`,
+      `43ecc217 {"seed":1,"took_ms":2,"outcome":{"measured":[1.0]}}`,
+      `20d11191 {"seed":2,"took_ms":2,"outcome":{"measured":[1.2]}}`,
+    ].join("\n")
+    torn_line = each("", `75774884 {"seed":3,"took_`)
+    second = [
+      `7efc5d3b {"command":["cat","o{seed}"],"first_seed":3,"measurements":["B 500"],"input_files":{}}`,
+      `4b5f5d4f {"seed":3,"took_ms":2,"outcome":{"measured":[2.0]}}`,
+      `ef5c5364 {"seed":4,"took_ms":2,"outcome":{"measured":[2.2]}}`,
+    ].join("\n")
+
+    joined = "{first}\n{torn_line}{second}\n"
+    write_file("runs", joined)
+    write_file("plan", "min-runs 2\nA 125 5\n")
+    Exec.register("cat", Script { steps: [:stdout("A 125 1.1\n")] })
+    refused = refusal(
+      "runs: line 4 holds the start of another study. Move that study, from there to the end, to a journal of its own"
+    )
+
+    expect show() == refused and show("--csv") == refused
+    expect run_command("run --plan plan --journal runs cat o\{seed}") == refused
+    expect read_file("runs") == joined and Exec.calls.is_empty()
+  })
+}
+
 test "a report isn't upset by a line that's finished while it reads" {
   with_simulator(() => {
     _ = run("--max-runs 2")
