@@ -32,6 +32,7 @@ pub type Unusable =
   | other_input_files(List<Text>)
   | damaged(line: Int)
   | unexpected_run(line: Int, seed: Int)
+  | another_study(line: Int)
 
 // A study that's open for more runs. No other process can add to it until this is dropped.
 pub type Journal { pub readonly study: Study, log: io.Appender }

@@ -210,3 +210,83 @@ test "a run that can't be saved doesn't count" {
   expect journal.record(measured(1)) fails io.Error { reason: :full, .. }
   expect journal.study.counted.is_empty()
 }
+
+// Joins the two, and expects a refusal that names the line where `second` starts.
+fn expect_kept_apart(first: [u8], second: [u8]) {
+  joined = concat([first, second])
+  io.save("joined", joined)
+  starts_on = first.count(byte => byte == '\n') + 1
+  expect read("joined", two_bands) fails Unusable.another_study(line) and line == starts_on
+  expect open("joined", two_bands, command) fails Unusable.another_study(line) and line == starts_on
+  expect io.read("joined") == joined
+}
+
+test "wherever a journal is cut, a study that's joined to it is named, if its heading is whole" {
+  save_runs([1, 2])
+  whole = io.read("j")
+  heading = saved_lines()[0].trim_suffix("\n")
+  rest = each("", "\n", "\n{line_of(measured(3))}", "\r\n", line_of(measured(3)), heading)
+  for cut in 1..=whole.size { expect_kept_apart(whole[..cut], heading + rest) }
+}
+
+// What a command or a name may hold that looks like part of a line.
+table Lookalike | text: Str {
+  field         | "command"
+  heading       | `00000000 {"command":[`
+  run           | `{"seed":`
+  brace         | "}"
+  line_end      | "\n"
+  letter        | "é"
+}
+
+test "whatever a second study is of, and whatever a crash left before it, it's named" (
+  torn_line: List<u8>,
+  words: List<Lookalike>,
+  first_seed: u32,
+  kept_bytes: u8,
+) {
+  save_runs([1, 2])
+  names = words.map(word => "{word.text}")
+  heading = line_for(json.encode(Header {
+    command: names,
+    first_seed,
+    measurements: names,
+    input_files: Map.of(names, name => (name, name)),
+  }))
+
+  expect_kept_apart(
+    concat([io.read("j"), torn_line.filter(byte => byte != '\n')]),
+    heading + (line_of(measured(3)) + line_of(measured(4))).first_bytes(kept_bytes),
+  )
+}
+
+test "a second study from before there were input files is named too" {
+  save_runs([1])
+  heading = line_for(`{"command":["sim"],"first_seed":1,"measurements":["A1 125"]}`)
+  expect_kept_apart(io.read_text("j") + each("", "7577"), heading)
+}
+
+test "a heading that a run's last words quote isn't a second study" {
+  save_runs([])
+  io.append_lines("j", line_of(failed(1, :exited(1, saved_lines()[0]))))
+  expect read("j", two_bands).failures.has(1)
+  io.save("j", io.read_text("j").trim_suffix("}\n"))
+  expect open("j", two_bands, command).study.is_fresh(1)
+}
+
+test "a journal's own heading isn't a second study, whatever an editor put around it" {
+  save_runs([1])
+  text = io.read_text("j")
+  io.save(
+    "j",
+    each("\u{feff}{text}", text.replace("\n", "\r\n"), saved_lines()[0].trim_suffix("\n")),
+  )
+  expect read("j", two_bands) fails Unusable.not_a_journal
+}
+
+test "a fault before a second study is named first" {
+  save_runs([1, 2])
+  lines = saved_lines()
+  io.save("j", lines[0] + lines[1].replace("took", "tool") + lines[0])
+  expect read("j", two_bands) fails Unusable.damaged(2)
+}
