@@ -17,6 +17,7 @@ None.
 11. Unless it's interrupted, `--max-time` ends or something goes wrong, a command with `--retry` ends only once every chosen seed has been tried.
 12. With `--csv`, a spreadsheet reads back just one row of seven cells for each measurement, with the same numbers as the ordinary table.
 13. `--csv` never changes which runs are done, what's saved, or the exit code.
+14. While its heading is whole, a second study in a journal is never counted, dropped or called damage.
 
 ## Other rules
 - Fresh seeds are those that the study hasn't used, in order, so that any run can be repeated by hand. That relies on the simulator giving independent results for neighboring seeds.
@@ -47,7 +48,8 @@ None.
 - Once two runs have counted, a warning names the first measurement that has never varied, by character order of `SEAT BAND`, and says how many more haven't. If none has varied, it says to check the seed instead. Neither changes the verdict or the exit code.
 - Resuming replaces the journal with a fresh copy, so it needs room for one, and the right to write in its folder.
 - Only one process runs a study at a time, and a second is refused at once.
-- A torn last line of the journal is dropped, and its seed is run again. If that line, or one that's deleted by hand, was a retry, the seed is failed for its old reason, and is run again only with `--retry`. Any damage to the last line alone looks the same, and is treated the same. So does an end that was cut off or overwritten with zeros, however many runs it held. Other damage, two runs on one line or another run for a seed after its success is refused with the first such line's number, and the file isn't changed. That includes two broken lines at the end, even if a power cut made them from one run, and they then have to be deleted by hand. A file that isn't a journal, even an empty one, is left alone.
+- A torn last line of the journal is dropped, and its seed is run again. If that line, or one that's deleted by hand, was a retry, the seed is failed for its old reason, and is run again only with `--retry`. Any damage to the last line alone looks the same, and is treated the same, unless the line holds a whole heading. So does an end that was cut off or overwritten with zeros, however many runs it held. Other damage, two runs on one line or another run for a seed after its success is refused with the first such line's number, and the file isn't changed. That includes two broken lines at the end, even if a power cut made them from one run, and they then have to be deleted by hand. A file that isn't a journal, even an empty one, is left alone.
+- A heading is whole if its checksum matches, whatever else is on its line. A second study is named only if no earlier line is faulty, and the plan fits the first study. If it's joined to the first study's own heading, it's named as line 1.
 - A tolerance that would take over a trillion runs, such as a percentage of a mean of 0, is shown as out of reach. The study still goes on to its budget.
 - With `--csv`, standard output is only the values, so all that follows the ordinary table goes to standard error, which keeps rules 2 and 4. If that can't be written, it's lost, and the exit code stays the same.
 - Both forms of the table show a control character in a seat's or a band's name as U+FFFD, and leave out the invisible marks U+200E, U+200F and U+061C.

@@ -29,6 +29,8 @@ Each finished run is saved in the journal. After Ctrl-C, a kill or a power cut, 
 
     out/precise report --plan demo/hall.plan --journal hall.runs
 
+A journal holds one study, and begins with its heading. If another study is joined onto it, `run` and `report` name the line where that one starts, and leave the file alone. **A second heading that's damaged or has been deleted isn't recognized.** A damaged one is treated like any damaged line, and once it's gone, the other study's runs may count as this one's.
+
 The exit code is 0 if the study is precise, 1 if it isn't yet, and 2 if something went wrong.
 
 A shutdown may reach the simulator before this program, so a run is saved only if no signal follows within 0.1 s of its end. That adds 0.1 s to each run. **If the signal comes later than that,** a run that was cut short is counted or failed like any other.
@@ -134,7 +136,7 @@ Only tested:
 - Retries: that just the chosen seeds are tried again, that all are tried before a command ends, that no seed is run again after its success, and that the report is as if each latest try were the only one. That includes several jobs, signals, kills, power cuts and full disks.
 - The statistics, against published t tables and the textbook's formulas, and a study of 16,000 measurements against Python's results. The forecast, the progress lines, the possible bias and the warning about values that never varied are tested too.
 - Resuming after simulated kills, power cuts and full disks, several copies starting at once, and a report while a run is being saved.
-- Damaged journals: a last line that's cut anywhere, a wrong byte anywhere in the runs, and several damaged lines at the end.
+- Damaged journals: a last line that's cut anywhere, a wrong byte anywhere in the runs, several damaged lines at the end, and a second study that's joined on at any byte.
 - Input files that are edited, emptied, removed or put back, between sittings and at any moment around the ends of several runs.
 - Time limits and the time budget, including while other runs are failing.
 - With real processes: time limits while the program is kept busy or reads a large input file, signals, suspension, crashes, and that nothing is left running.

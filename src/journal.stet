@@ -113,7 +113,12 @@ data Contents { header: Header, study: Study, end: Size }
 
 fn replay(file: io.File, plan: Plan) -> Contents {
   var reader = file.reader()
-  :whole(first_line) = next_line(edit reader) else fail Unusable.not_a_journal
+  first_line = match next_line(edit reader) {
+    :whole(body) => body
+    :torn(line) | :damaged(line) if holds_header(past_start(line)) => fail Unusable.another_study(1)
+    _ => fail Unusable.not_a_journal
+  }
+
   header = json.decode_saved<Header>(first_line) catch _ { fail Unusable.not_a_journal }
   if header.measurements != names_in(plan) { fail Unusable.other_measurements }
   if header.first_seed != plan.first_seed { fail Unusable.other_first_seed(header.first_seed) }
@@ -124,23 +129,26 @@ fn replay(file: io.File, plan: Plan) -> Contents {
   loop {
     end = reader.position()
     match next_line(edit reader) {
+      :whole(body) if body.starts_with(start_of_header) => fail Unusable.another_study(line_number)
       :whole(body) => {
         run = json.decode_saved<Run>(body) catch _ { fail Unusable.damaged(line_number) }
         if not study.accepts(run) { fail Unusable.unexpected_run(line_number, run.seed) }
         study.record(run)
       }
-      :damaged => fail Unusable.damaged(line_number)
-      :torn | :end => return Contents { header, study, end }
+      :torn(line) | :damaged(line) if holds_header(line) => fail Unusable.another_study(line_number)
+      :damaged(_) => fail Unusable.damaged(line_number)
+      :torn(_) | :end => return Contents { header, study, end }
     }
 
     line_number += 1
   }
 }
 
-type Line = whole(List<u8>) | torn | damaged | end
+type Line = whole(body: List<u8>) | torn(List<u8>) | damaged(List<u8>) | end
 
-// Each run's JSON has this just once, since the quotes in a string are escaped.
+// A run's or a header's JSON has its own start just once, since the quotes in a string are escaped.
 const start_of_run = `{"seed":`
+const start_of_header = `{"command":[`
 
 fn next_line(edit reader: io.Reader) -> Line {
   start = reader.position()
@@ -153,11 +161,37 @@ fn next_line(edit reader: io.Reader) -> Line {
   // Each line is synced before the next is written, so a crash can only have torn the last run.
   // Anything more is other damage, and cutting it off would lose runs that were saved.
   is_last = reader.fill(1) == 0
-  if is_last and line.utf8_lossy().count(start_of_run) <= 1 { :torn } else { :damaged }
+  if is_last and line.utf8_lossy().count(start_of_run) <= 1 { :torn(line) } else { :damaged(line) }
+}
+
+// Whether a header and its checksum are anywhere in a line, as when one journal is joined to the
+// torn end of another. Anything may follow it, so it ends wherever the checksum comes out right.
+fn holds_header(line: [u8]) -> Bool {
+  text = line.utf8_lossy()
+  parts = text.split_text(" {start_of_header}")
+  for index in 1..parts.size {
+    expected = parts[index - 1].last_bytes(checksum_size).parse_digits(16) else continue
+    var sum = crc.crc32(0, start_of_header)
+    for byte in parts[index].bytes {
+      sum = crc.crc32(sum, [byte])
+      if byte == '}' and sum == expected { return true }
+    }
+  }
+
+  false
+}
+
+// A header at the very start of the file is the journal's own, even behind an editor's byte-order
+// mark. Leaving out its first byte keeps it from being taken for another study's.
+fn past_start(first_line: [u8]) -> [u8] {
+  line = first_line.strip_prefix("\u{feff}") else first_line
+  line.slice(1, line.size) else []
 }
 
 fn line_of(run: Run) -> Text { line_for(json.encode(run)) }
 
 fn line_for(body: Str) -> Text { "{checksum(body)} {body}\n" }
 
-fn checksum(body: [u8]) -> Text { Int(crc.crc32(0, body)).hex(8) }
+const checksum_size = 8
+
+fn checksum(body: [u8]) -> Text { Int(crc.crc32(0, body)).hex(checksum_size) }

@@ -224,8 +224,7 @@ fn journal_trouble(name: Str, why: Unusable) -> Trouble {
     :damaged(line) => "line {line} is damaged. Delete it, and its seed will be run again"
     :unexpected_run(line, seed) =>
       "line {line} repeats seed {seed} or is from another study. Delete that line"
-    :another_study(line) =>
-      "line {line} holds the start of another study. Move that study, from there to the end, to a journal of its own"
+    :another_study(line) => "line {line} holds the start of another study. Move that study, from there to the end, to a journal of its own"
   }
 
   Trouble { message: "{name}: {problem}" }
