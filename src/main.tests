@@ -1252,3 +1252,17 @@ test "adding or dropping --csv changes no run, nothing that's saved and no exit 
     }
   })
 }
+
+test "a bare carriage return ends a plan's line, and its comment" {
+  with_simulator(() => {
+    write_file("plan", "A 125 5 # front\rB 125 0.1\r\n# the least\rmin-runs 3\n")
+    prints(1, "A 125 1.0\nB 125 2.0")
+    prints(2, "A 125 1.2\nB 125 2.1")
+    prints(3, "A 125 1.1\nB 125 2.3")
+    result = run("--csv --max-runs 3")
+    expect result.stdout
+      == csv_heading + "B,125,2.133,0.379,0.1,12,too wide\nA,125,1.100,0.248,5,2,ok\n"
+    expect result.exit_code == 1 and result.stderr.contains("1 of 2 measurements")
+    expect show("--csv").stdout == result.stdout
+  })
+}
