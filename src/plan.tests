@@ -80,3 +80,39 @@ test "an input file has to have a path" {
   )
   expect parse("A1 125 1\ninput-file a\u{0}b") fails :line(2, :bad_input_file)
 }
+
+table Sample  | text: Str {
+  measurement | "A 125 5"
+  commented   | "B 125 0.1 # front"
+  setting     | "min-runs 20"
+  input_file  | "input-file main hall.txt"
+  comment     | "# C 125 1"
+  blank       | ""
+  faulty      | "D 125"
+}
+
+table LineEnd     | text: Str {
+  line_feed       | "\n"
+  carriage_return | "\r"
+  pair            | "\r\n"
+}
+
+test "whichever line ends a plan has, it means the same, or is refused at the same line" (
+  lines: [(Sample, LineEnd); 5],
+) {
+  var plain = "", mixed = ""
+  for (sample, end) in lines[..each(1..=5)] {
+    plain.add("{sample.text}\n")
+
+    // Without this, a carriage return and an empty line's line feed would be a pair.
+    if mixed.ends_with("\r") and sample is :blank and end is :line_feed { mixed.add(" ") }
+    mixed.add(sample.text + end.text)
+  }
+
+  expected = parse(plain) catch problem {
+    expect parse(mixed) fails found and found == problem
+    return
+  }
+
+  expect parse(mixed) == expected
+}
