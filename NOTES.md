@@ -18,6 +18,7 @@ None.
 12. With `--csv`, a spreadsheet reads back just one row of seven cells for each measurement, with the same numbers as the ordinary table.
 13. `--csv` never changes which runs are done, what's saved, or the exit code.
 14. While its heading is whole, a second study in a journal is never counted, dropped or called damage.
+15. A plan means the same whichever line ends it has.
 
 ## Other rules
 - Fresh seeds are those that the study hasn't used, in order, so that any run can be repeated by hand. That relies on the simulator giving independent results for neighboring seeds.

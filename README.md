@@ -39,7 +39,7 @@ A shutdown may reach the simulator before this program, so a run is saved only i
 
 **The simulator** and its arguments come last, with `{seed}` wherever the seed goes. It has to print a line `SEAT BAND VALUE` for each measurement, and exit with 0. Other lines are ignored.
 
-**The plan** has a line `SEAT BAND TOLERANCE` for each measurement. The tolerance is how far the interval (Student's t) may reach on each side of the mean: an amount such as `0.03`, or a share of the mean such as `2%`. A word that starts with `#` begins a comment. These lines are optional:
+**The plan** has a line `SEAT BAND TOLERANCE` for each measurement. The tolerance is how far the interval (Student's t) may reach on each side of the mean: an amount such as `0.03`, or a share of the mean such as `2%`. A word that starts with `#` begins a comment. A line may end with a line feed, a carriage return or the pair. These lines are optional:
 
 | Line | Default | |
 |-|-|-|
@@ -137,6 +137,7 @@ Only tested:
 - The statistics, against published t tables and the textbook's formulas, and a study of 16,000 measurements against Python's results. The forecast, the progress lines, the possible bias and the warning about values that never varied are tested too.
 - Resuming after simulated kills, power cuts and full disks, several copies starting at once, and a report while a run is being saved.
 - Damaged journals: a last line that's cut anywhere, a wrong byte anywhere in the runs, several damaged lines at the end, and a second study that's joined on at any byte.
+- Plans with any mix of line ends.
 - Input files that are edited, emptied, removed or put back, between sittings and at any moment around the ends of several runs.
 - Time limits and the time budget, including while other runs are failing.
 - With real processes: time limits while the program is kept busy or reads a large input file, signals, suspension, crashes, and that nothing is left running.

@@ -51,7 +51,7 @@ type Draft {
 
 pub fn parse(text: Str) -> Plan {
   var draft = Draft {}
-  for index, line in text.trim_prefix("\u{feff}").lines() {
+  for index, line in with_line_feeds(text.trim_prefix("\u{feff}")).lines() {
     entry = before_comment(line).trim()
     if entry.is_empty() { continue }
     draft.read(entry) catch problem { fail InvalidPlan.line(index + 1, problem) }
@@ -67,6 +67,9 @@ pub fn parse(text: Str) -> Plan {
     input_files: draft.input_files.sorted(),
   }
 }
+
+// A line may end with a line feed, a carriage return or the pair.
+fn with_line_feeds(text: Str) -> Text { text.replace("\r\n", "\n").replace("\r", "\n") }
 
 // A # inside a word doesn't begin a comment, since a band may be named for a pitch such as C#4.
 fn before_comment(line: Str) -> Str {
