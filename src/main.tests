@@ -728,6 +728,34 @@ test "an input file that can't be read is named, and only stops `run`" {
   })
 }
 
+fn changed_warning(name: Str) -> Text {
+  "Warning: {name} has changed since this study began, so this table is for its old contents.\n"
+}
+
+fn unreadable_warning(name: Str) -> Text {
+  "Warning: can't read {name}, so it may have changed since this study began.\n"
+}
+
+test "a report on an old hall says that the hall has changed, or can't be read" {
+  with_simulator(() => {
+    write_file("plan", "input-file hall.txt\nmin-runs 2\nA 125 5\n")
+    write_file("hall.txt", "absorption 0.30\n")
+    prints(1, "A 125 1.0")
+    prints(2, "A 125 1.2")
+    ordinary = run().stdout
+    rest = show("--csv").stderr
+
+    write_file("hall.txt", "absorption 0.15\n")
+    expect show("--csv") == CommandResult {
+      stdout: csv_heading + "A,125,1.10,1.27,5,2,ok\n",
+      stderr: rest + changed_warning("hall.txt"),
+    }
+
+    remove_file("hall.txt")
+    expect show() == CommandResult { stdout: ordinary, stderr: unreadable_warning("hall.txt") }
+  })
+}
+
 test "a journal with a torn end isn't mended while an input file differs" {
   with_simulator(() => {
     write_file("hall", "1 s")
