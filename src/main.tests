@@ -756,6 +756,38 @@ test "a report on an old hall says that the hall has changed, or can't be read" 
   })
 }
 
+// These are in character order, which the plan's lines aren't.
+const ordered_names: List<Text> = ["../seats", "Z hall", "a"]
+
+test "whatever becomes of the input files, a report only adds a warning for each that's not as it was" (
+  history: [[Contents; 3]; 2],
+  is_precise: Bool,
+  has_csv: Bool,
+) {
+  with_simulator(() => {
+    write_file("plan", plan_with(ordered_names.reversed()))
+    for name in ordered_names { set_contents(name, :first) }
+    _ = run(if is_precise { "" } else { "--max-runs 1" })
+    options = if has_csv { "--csv" } else { "" }
+    (untouched, saved) = (show(options), read_file("runs"))
+    expect not untouched.stderr.contains("since this study began")
+
+    for now in history {
+      var stderr = copy untouched.stderr
+      for at, name in ordered_names {
+        set_contents(name, now[at])
+        match now[at] {
+          :first => {}
+          :empty | :second => stderr.add(changed_warning(name))
+          :missing => stderr.add(unreadable_warning(name))
+        }
+      }
+
+      expect show(options) == CommandResult { ..untouched, stderr } and read_file("runs") == saved
+    }
+  })
+}
+
 test "a journal with a torn end isn't mended while an input file differs" {
   with_simulator(() => {
     write_file("hall", "1 s")

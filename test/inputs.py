@@ -51,3 +51,40 @@ time.sleep(0.2)
 study.terminate()
 text, code = finish(study)
 assert code == -signal.SIGTERM and "Runs: 0 counted, 0 failed." in text, text
+
+
+def report(stdout=subprocess.PIPE):
+    return subprocess.run([os.environ["PROGRAM"], "report", "--plan", "plan", "--journal", "old"],
+                          stdout=stdout, stderr=subprocess.PIPE, text=True, timeout=60)
+
+
+# Whatever has taken a file's place, `report` gives its table and warns of just that file.
+changes = {
+    "a-device": lambda name: os.symlink("/dev/zero", name),
+    "b-folder": os.mkdir,
+    "c-loop": lambda name: os.symlink(name, name),
+    "d-nowhere": lambda name: os.symlink("nowhere", name),
+    "e-pipe": os.mkfifo,
+}
+names = [*changes, "f-same", "g-edited"]
+for name in names:
+    write(name, "1 s")
+write("plan", "".join(f"input-file {name}\n" for name in names) + "A1 125 0.01\n")
+finish(start("old", "--max-runs 2", ""))
+untouched = report()
+assert untouched.returncode == 1 and untouched.stderr == "", untouched
+
+for name, change in changes.items():
+    os.remove(name)
+    change(name)
+os.utime("f-same", (0, 0))
+write("g-edited", "2 s")
+warnings = "".join(
+    f"Warning: can't read {name}, so it may have changed since this study began.\n" for name in changes
+) + "Warning: g-edited has changed since this study began, so this table is for its old contents.\n"
+result = report()
+assert (result.returncode, result.stdout, result.stderr) == (1, untouched.stdout, warnings), result
+
+# Part of a table may have been seen even if writing it fails, as with `| head`.
+result = report(stdout=open("/dev/full", "w"))
+assert result.returncode == 2 and result.stderr.startswith(warnings), result
