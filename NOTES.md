@@ -19,6 +19,7 @@ None.
 13. `--csv` never changes which runs are done, what's saved, or the exit code.
 14. While its heading is whole, a second study in a journal is never counted, dropped or called damage.
 15. A plan means the same whichever line ends it has.
+16. `report` warns me whenever a named input file differs or can't be read.
 
 ## Other rules
 - Fresh seeds are those that the study hasn't used, in order, so that any run can be repeated by hand. That relies on the simulator giving independent results for neighboring seeds.
@@ -29,7 +30,7 @@ None.
 - A plan line whose first word is a setting's name is never a measurement, and is refused with its number if it's malformed. A seat may have a longer name, such as `confidence2`.
 - Input files go by their paths as the plan spells them, so `./a` isn't `a`. Each has to be a regular file, or a link to one. A folder, a pipe or a device counts as unreadable.
 - The input files are read whole as soon as a run is seen to end, and once more when the study ends, unless a signal ended it. So an edit stops nothing until the next run ends, and one that's undone between a run's end and that reading is missed, despite rule 10. Runs that had passed their reading are still saved, and no table is printed.
-- `report` reads no input file, but refuses a plan with another set of paths. A journal from before there were input files is a study that names none.
+- `report` reads every input file whole before it prints anything, and gives its warnings even if the table can't be written. It refuses a plan with another set of paths. A journal from before there were input files is a study that names none.
 - A run also fails if it prints a requested measurement twice, or follows its seat and band with anything but one number of size at most 1e300. Lines of over 64 KiB are ignored, and so is one byte-order mark at the very start of the output.
 - A list for `--retry` has only digits and single commas, so an empty one, a sign or a space is refused. If it names seeds that have no saved run, all of those are named, and a study that didn't exist isn't begun.
 - Once every retry has started, spare jobs take fresh seeds if the study isn't precise. If it then becomes precise, those go on until the last retry is saved, since a retry may widen an interval again.

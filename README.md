@@ -66,6 +66,10 @@ A study belongs to what its input files held when it began, whatever their dates
 - An edit that's undone between a run's end and the reading. That's usually a moment, but it's longer with large files or after Ctrl-Z.
 - A change to a file that the plan doesn't name. So name the simulator too, if you may edit it.
 
+`report` still prints the table of a study whose input files have changed, with the same exit code. It reads them too, so use it in the folder that you ran in. After the report, it warns on standard error of each one that differs or can't be read:
+
+    Warning: hall.txt has changed since this study began, so this table is for its old contents.
+
 In the table, *Runs needed* is how many runs that measurement's tolerance takes, going by how its values have varied. *Possible bias* is how far the mean would move if the failed runs had all given the most extreme value seen. It's a guide and not a bound. A measurement that gave the same value in every run shows +/- 0, and gets a warning, since a rare value may be still to come.
 
 ## The table for a spreadsheet
@@ -83,7 +87,7 @@ There's a line for each measurement, in the ordinary table's order, and always t
 
 Each cell has the ordinary table's text, and `margin` is its `+/-`. But `runs_needed` has no commas between thousands, a cell with no number yet is empty, and a cell with a comma or a double quote is put in quotes, with each of its own doubled. The file is UTF-8, with line feeds and no byte-order mark. Names aren't altered for the spreadsheet, which may take one such as `=A1` for a formula, or `1-2` for a date.
 
-**The file doesn't say that runs failed.** The failed seeds, the warnings and the verdict go to standard error, so they stay on your screen. *Possible bias* is only in the ordinary table.
+**The file doesn't say that runs failed, or that an input file has changed.** The failed seeds, the warnings and the verdict go to standard error, so they stay on your screen. *Possible bias* is only in the ordinary table.
 
 ## Trying failed seeds again
 
@@ -138,6 +142,6 @@ Only tested:
 - Resuming after simulated kills, power cuts and full disks, several copies starting at once, and a report while a run is being saved.
 - Damaged journals: a last line that's cut anywhere, a wrong byte anywhere in the runs, several damaged lines at the end, and a second study that's joined on at any byte.
 - Plans with any mix of line ends.
-- Input files that are edited, emptied, removed or put back, between sittings and at any moment around the ends of several runs.
+- Input files that are edited, emptied, removed or put back, between sittings and at any moment around the ends of several runs. That `report` warns of just those, and of a folder, a pipe, a device or a broken link.
 - Time limits and the time budget, including while other runs are failing.
 - With real processes: time limits while the program is kept busy or reads a large input file, signals, suspension, crashes, and that nothing is left running.

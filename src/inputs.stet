@@ -39,6 +39,21 @@ pub fn Inputs.check<E>(self, meanwhile: fn() fails E) -> Bool {
   true
 }
 
+// The files that can't be read, or no longer have these digests, in the order of `paths`.
+pub fn differences(paths: Map<Text, Path>, digests: Map<Text, Text>) -> List<BadInput> {
+  var found = List<BadInput>()
+  for name, path in paths {
+    digest = digest_of(name, path, () => {}) catch bad {
+      found.push(bad)
+      continue
+    }
+
+    if digest != digests[name] { found.push(:changed(name)) }
+  }
+
+  found
+}
+
 fn digest_of<E>(name: Str, path: Path, meanwhile: fn() fails E) -> Text {
   var hash = Sha256()
   {

@@ -82,8 +82,14 @@ fn resume(path: Path, plan: Plan, command: [Text], digests: Map<Text, Text>) -> 
   Journal { study, log }
 }
 
+// `digests` has what each of the plan's input files held when the study began.
+pub data Snapshot { study: Study, digests: Map<Text, Text> }
+
 // Reads the study as it stands, even while another process is adding to it.
-pub fn read(path: Path, plan: Plan) -> Study { replay(io.open(path), plan).study }
+pub fn read(path: Path, plan: Plan) -> Snapshot {
+  contents = replay(io.open(path), plan)
+  Snapshot { study: contents.study, digests: contents.header.input_files }
+}
 
 pub fn Journal.record(edit self, run: Run) {
   require @study.accepts(run)

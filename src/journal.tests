@@ -22,7 +22,7 @@ test "a study comes back exactly as it was" {
   var journal = open("j", two_bands, command)
   for seed in [4, 1] { journal.record(measured(seed)) }
   journal.record(Run { seed: 2, took_ms: 7, outcome: :failed(:missing("A1 250", 1)) })
-  (restored, live) = (read("j", two_bands), journal.study)
+  (restored, live) = (read("j", two_bands).study, journal.study)
   expect restored.plan == live.plan and restored.estimates == live.estimates
   expect restored.counted == live.counted and restored.failures == live.failures
   expect restored.waiting == live.waiting and restored.first_unfinished == live.first_unfinished
@@ -32,8 +32,8 @@ test "a study comes back exactly as it was" {
 
 test "the plan may be rearranged, and its precision changed" {
   save_runs([1, 2])
-  study = read("j", plan.parse("confidence 99\nA1 250 5%\nA1 125 3"))
-  expect study.estimates == read("j", two_bands).estimates
+  study = read("j", plan.parse("confidence 99\nA1 250 5%\nA1 125 3")).study
+  expect study.estimates == read("j", two_bands).study.estimates
 }
 
 test "the runs of different studies are never mixed" {
@@ -61,14 +61,14 @@ test "a study begins where a link leads, and resumes through it" {
   file_details.make_symlink("scratch/j", "j")
   save_runs([1])
   save_runs([2])
-  expect read("scratch/j", two_bands).counted == [1, 2]
+  expect read("scratch/j", two_bands).study.counted == [1, 2]
 }
 
 test "a last line that was cut short anywhere is dropped, and its seed is used again" {
   save_runs([1, 2])
   whole = io.read("j")
   io.save("j", whole[..whole.size - each(1..=saved_lines()[2].size)])
-  expect read("j", two_bands).counted == [1]
+  expect read("j", two_bands).study.counted == [1]
   save_runs([2])
   expect io.read("j") == whole
 }
@@ -84,7 +84,7 @@ test "damage before the last line is refused, until that line is deleted" {
   lines.remove(2)
   io.save("j", lines.join(""))
   save_runs([2])
-  expect read("j", two_bands).counted == [1, 2, 3]
+  expect read("j", two_bands).study.counted == [1, 2, 3]
 }
 
 test "several damaged lines at the end are refused, and none is cut off" {
@@ -158,7 +158,7 @@ test "a line whose sync failed doesn't cost the runs that are saved after it" {
 
   save_runs([3])
   Disk.restart(each(0..5))
-  expect read("j", two_bands).counted == [1, 2, 3]
+  expect read("j", two_bands).study.counted == [1, 2, 3]
 }
 
 test "a last line that's whole, but isn't a run, is refused" {
@@ -183,9 +183,9 @@ test "a seed may have more runs until one succeeds, and none after that" {
     for run in [failed(1, :timed_out), measured(2), failed(1, :killed(9))] { journal.record(run) }
   }
 
-  expect read("j", two_bands).failures == Map.of_pairs([(1, Failure.killed(9))])
+  expect read("j", two_bands).study.failures == Map.of_pairs([(1, Failure.killed(9))])
   save_runs([1])
-  study = read("j", two_bands)
+  study = read("j", two_bands).study
   expect study.counted == [2, 1] and study.failures.is_empty()
 
   io.append_lines("j", line_of(each(measured(1), failed(1, :timed_out))))
@@ -199,7 +199,7 @@ test "a retry that's torn or can't be saved leaves its seed failed, for its old 
   io.save("torn", io.read_text("j") + line_of(retry).trim_suffix("\n"))
   Fs.free_bytes = 0
   expect journal.record(retry) fails io.Error { reason: :full, .. }
-  for study in [journal.study, read("j", two_bands), read("torn", two_bands)] {
+  for study in [journal.study, read("j", two_bands).study, read("torn", two_bands).study] {
     expect study.counted.is_empty() and study.failures[1] is :timed_out
   }
 }
@@ -269,7 +269,7 @@ test "a second study from before there were input files is named too" {
 test "a heading that a run's last words quote isn't a second study" {
   save_runs([])
   io.append_lines("j", line_of(failed(1, :exited(1, saved_lines()[0]))))
-  expect read("j", two_bands).failures.has(1)
+  expect read("j", two_bands).study.failures.has(1)
   io.save("j", io.read_text("j").trim_suffix("}\n"))
   expect open("j", two_bands, command).study.is_fresh(1)
 }

@@ -65,7 +65,7 @@ claim never uses Stdout except [print_report, cli.read, cli.report]
 
 fn main() -> u8 {
   claim print_report.calls.size <= 1
-  claim every print_report(_, _) returned code { result == code }
+  claim every print_report(_, _, _) returned code { result == code }
 
   // Only --help can exit with 0 and no report.
   claim if result == 0 { print_report returned _ or cli.report called }
@@ -118,7 +118,7 @@ fn run_study(options: RunOptions) -> u8 fails Trouble {
       runner.run(edit journal, setup, inputs, budget, retries)
     })
 
-    exit_code = print_report(journal.study, options.csv)
+    exit_code = print_report(journal.study, options.csv, [])
     if received is some(signal) { Signals.exit_with_signal(signal) }
     exit_code
   } catch e {
@@ -139,8 +139,12 @@ fn run_study(options: RunOptions) -> u8 fails Trouble {
 fn report_study(options: ReportOptions) -> u8 fails Trouble {
   claim if succeeds { last print_report returned code and result == code }
 
-  plan = read_plan(options.plan.path())
-  print_report(journal.read(options.journal.path(), plan), options.csv) catch e {
+  (plan, input_paths) = load_plan()
+  {
+    saved = journal.read(options.journal.path(), plan)
+    warnings = inputs.differences(input_paths, saved.digests).map(input_warning)
+    print_report(saved.study, options.csv, warnings)
+  } catch e {
     fail match e {
       Unusable(why) => journal_trouble(options.journal.text(), why)
       io.Error(error) => file_trouble(error)
@@ -148,7 +152,8 @@ fn report_study(options: ReportOptions) -> u8 fails Trouble {
   }
 }
 
-fn print_report(study: Study, as_csv: Bool) -> u8 {
+// `notes` are lines for standard error, which come last.
+fn print_report(study: Study, as_csv: Bool, notes: [Text]) -> u8 {
   claim if succeeds { (result == 0) == study.is_precise() }
   claim if succeeds {
     io.printed() == if as_csv { report.as_csv(study) } else { report.full(study) }
@@ -156,24 +161,32 @@ fn print_report(study: Study, as_csv: Bool) -> u8 {
 
   claim if succeeds and as_csv { io.print_error(report.beside_csv(study)) called }
 
-  if as_csv {
-    io.write_stdout(report.as_csv(study))
-    io.print_error(report.beside_csv(study))
-  } else {
-    io.write_stdout(report.full(study))
+  io.write_stdout(if as_csv { report.as_csv(study) } else { report.full(study) }) catch e {
+    // Part of the table may have been seen, as with `| head`.
+    print_notes(notes)
+    fail e
   }
 
+  if as_csv { io.print_error(report.beside_csv(study)) }
+  print_notes(notes)
   if study.is_precise() { Exit.precise.code } else { Exit.not_precise.code }
 }
 
-// Reads `run`'s plan as a config, which lets the program read the input files that it names.
+fn print_notes(notes: [Text]) {
+  for note in notes { io.print_error("{system.unquoted_line(note)}") }
+}
+
+// Reads the plan as a config, which lets the program read the input files that it names.
 fn load_plan() -> (Plan, Map<Text, Path>) fails Trouble {
   settings.load(() => {
     // This closure can't capture the options.
     unreadable = Trouble { message: "can't read the command line again" }
     action = cli.given<Action>() catch _ { fail unreadable }
-    :run(options) = action else fail unreadable
-    path = options.plan.path()
+    path = match action {
+      :run(options) => options.plan.path()
+      :report(options) => options.plan.path()
+    }
+
     bytes = settings.read_file(path) catch e { fail file_trouble(e) }
     plan = parse_plan(bytes.utf8() else fail file_trouble(io.error(path, :not_utf8)))
     paths = Map.of(plan.input_files, name => {
@@ -182,10 +195,6 @@ fn load_plan() -> (Plan, Map<Text, Path>) fails Trouble {
 
     (plan, paths)
   })
-}
-
-fn read_plan(path: Path) -> Plan fails Trouble {
-  parse_plan(io.read_text(path) catch e { fail file_trouble(e) })
 }
 
 fn parse_plan(text: Str) -> Plan fails Trouble {
@@ -208,6 +217,15 @@ fn input_trouble(bad: BadInput) -> Trouble {
         "{name} has changed since this study began. Put it back to resume, or name another journal"
       :unreadable(name, reason) => "can't read the input file {name}: {reason}"
     },
+  }
+}
+
+fn input_warning(bad: BadInput) -> Text {
+  match bad {
+    :changed(name) =>
+      "Warning: {name} has changed since this study began, so this table is for its old contents."
+    :unreadable(name, _) =>
+      "Warning: can't read {name}, so it may have changed since this study began."
   }
 }
 

@@ -146,7 +146,7 @@ test "however its runs go, a study ends only when it's precise or has used its b
     }
 
     result = run("--jobs {jobs} --max-runs {runs.size}")
-    study = journal.read("runs", plan.parse(read_file("plan") else ""))
+    study = journal.read("runs", plan.parse(read_file("plan") else "")).study
     expect study.is_precise() or study.finished_count() == runs.size
     expect result.exit_code == if study.is_precise() { 0 } else { 1 }
   })
@@ -377,7 +377,7 @@ test "whatever crashes or fills the disk, a resumed study matches an undisturbed
     script_seed(2, Script { steps: [:stdout("A1 125 1000\n")] })
     _ = simulate(() => run("--jobs 2 --max-runs 3"))
     expect run("--max-runs 3").exit_code == 1
-    resumed = journal.read("runs", plan.parse(plan_text))
+    resumed = journal.read("runs", plan.parse(plan_text)).study
 
     // Some faults strike just a simulator, whose run really has failed, so the undisturbed study
     // gets a failure at the same seed.
@@ -388,7 +388,7 @@ test "whatever crashes or fills the disk, a resumed study matches an undisturbed
     }
 
     _ = run_command("run --plan plan --journal other --max-runs 3 sim --seed \{seed}")
-    undisturbed = journal.read("other", plan.parse(plan_text))
+    undisturbed = journal.read("other", plan.parse(plan_text)).study
     expect resumed.counted == undisturbed.counted and resumed.estimates == undisturbed.estimates
     expect resumed.failures.keys().sorted() == undisturbed.failures.keys()
   })
@@ -521,7 +521,7 @@ test "however runs end, a shutdown leaves out those from its last 0.1 s, and kee
     process.signal(:term)
     expect process.wait_for_exit(5s) is not none
 
-    study = journal.read("runs", plan.parse(plan_text))
+    study = journal.read("runs", plan.parse(plan_text)).study
     for index, (_, is_early, _) in runs { expect study.is_fresh(index + 1) == not is_early }
   })
 }
@@ -651,7 +651,7 @@ test "once a run ends while an input file is wrong, only the runs from before th
     code = process.wait_for_exit(5s)
 
     spoils_a_run = wrong is not :first and runs.any(run => edited_at <= run.0 < edited_at + lasts)
-    study = journal.read("runs", plan.parse(plan_with(input_names)))
+    study = journal.read("runs", plan.parse(plan_with(input_names))).study
     for index, (step, _) in runs {
       expect study.is_fresh(index + 1) == (spoils_a_run and step >= edited_at)
     }
@@ -659,7 +659,7 @@ test "once a run ends while an input file is wrong, only the runs from before th
     if spoils_a_run { expect code == 2 and process.stderr().contains(name) }
     if wrong is :first { expect code == 1 }
     expect run("--max-runs 3").exit_code == 1
-    expect journal.read("runs", plan.parse(plan_with(input_names))).finished_count() == 3
+    expect journal.read("runs", plan.parse(plan_with(input_names))).study.finished_count() == 3
   })
 }
 
@@ -721,10 +721,11 @@ test "an input file that can't be read is named, and only stops `run`" {
     report = run().stdout
     remove_file("hall")
     expect run() == refusal("can't read the input file hall: no such file or folder")
-    expect show() == CommandResult { stdout: report }
+    warned = CommandResult { stdout: report, stderr: unreadable_warning("hall") }
+    expect show() == warned
 
     write_file("hall/walls", "1 s")
-    expect run() == refusal("can't read the input file hall: it's a folder")
+    expect run() == refusal("can't read the input file hall: it's a folder") and show() == warned
   })
 }
 
@@ -958,7 +959,7 @@ test "a mistake in --retry is refused before a study begins" {
 }
 
 fn saved_study() -> Study {
-  journal.read("runs", plan.parse(read_file("plan") else panic("each test has a plan")))
+  journal.read("runs", plan.parse(read_file("plan") else panic("each test has a plan"))).study
 }
 
 // Leaves a precise study in which seeds 2, 3 and 4 have exited with 9. They'd now succeed in 10 s.
