@@ -1038,6 +1038,26 @@ test "a retry that's cut short leaves its old reason, and the same command resum
   })
 }
 
+test "the chosen seeds that the time budget leaves untried are named after the report" {
+  with_simulator(() => {
+    write_file("plan", "min-runs 3\nA 125 0.02\n")
+    for seed in 1..=4 { script_seed(seed, Script { code: 1 }) }
+    for index, value in ["1.0", "1.2", "1.1"] { prints(index + 5, "A 125 {value}") }
+    _ = run("--max-runs 7")
+
+    // Seed 1 fails again, just as it did before.
+    for seed in 2..=4 {
+      prints(seed, "A 125 1.1", after: if seed == 3 { 8s } else { 0s })
+    }
+
+    result = run("--csv --retry all --max-time 3s")
+    expect result.exit_code == 1
+    expect result.stdout == csv_heading + "A,125,1.100,0.130,0.02,67,too wide\n"
+    expect result.stderr.ends_with("{show("--csv").stderr}Not retried: seeds 3, 4.\n")
+    expect run("--retry 3 --max-time 3s").stderr.ends_with("\nNot retried: seed 3.\n")
+  })
+}
+
 test "a retry that ends just before a shutdown reaches us leaves its old reason" {
   with_simulator(() => {
     begin_with_failures()
