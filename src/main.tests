@@ -1058,6 +1058,52 @@ test "the chosen seeds that the time budget leaves untried are named after the r
   })
 }
 
+// Retries end in steps that are shorter than the 0.1 s that a run waits to be saved, and so does
+// the command. A retry that crashes does so for the same reason as before.
+test "however a command's retries are cut short, it names just the chosen seeds that it saved no try of" (
+  retries: [(Step, Bool, Bool); 4],
+  jobs: Jobs,
+  ends_at: Step,
+  signal: Bool?,
+  has_csv: Bool,
+) {
+  with_timed_simulator(() => {
+    for seed in 1..=4 { ends_after(seed, 0s, code: 1) }
+    ends_after(5, 0s)
+    _ = run("--max-runs 5")
+    earlier = read_file("runs") else ""
+
+    var chosen = List<Int>()
+    for index, (step, crashes, is_chosen) in retries {
+      ends_after(index + 1, 20ms + step_time * Int(step), code: if crashes { 1 } else { 0 })
+      if is_chosen { chosen.push(index + 1) }
+    }
+
+    // Seed 5 has succeeded, so listing it doesn't choose it.
+    listed = (chosen + [5]).reversed().map(seed => "{seed}").join(",")
+    form = if has_csv { "--csv" } else { "" }
+    time = step_time * (Int(ends_at) + 1)
+    limit = if signal is none { "--max-time {time}" } else { "" }
+    process = start_command(run_line("--retry {listed} --jobs {jobs} --max-runs 5 {limit} {form}"))
+    if signal is some(is_term) and process.wait_for_exit(time) is none {
+      process.signal(if is_term { :term } else { :int })
+    }
+
+    expect process.wait_for_exit(5s) is not none
+    added = (read_file("runs") else "").trim_prefix(earlier)
+    untried = chosen.filter(seed => not added.contains("\{\"seed\":{seed},")).map(seed => "{seed}")
+    line: Text = match untried {
+      [] => ""
+      [seed] => "Not retried: seed {seed}.\n"
+      _ => "Not retried: seeds {untried.join(", ")}.\n"
+    }
+
+    shown = show(form)
+    expect process.stdout() == shown.stdout and process.stderr().ends_with(shown.stderr + line)
+    expect process.stderr().count("Not retried") == line.count("Not retried")
+  })
+}
+
 test "a retry that ends just before a shutdown reaches us leaves its old reason" {
   with_simulator(() => {
     begin_with_failures()
