@@ -34,7 +34,7 @@ None.
 - A run also fails if it prints a requested measurement twice, or follows its seat and band with anything but one number of size at most 1e300. Lines of over 64 KiB are ignored, and so is one byte-order mark at the very start of the output.
 - A list for `--retry` has only digits and single commas, so an empty one, a sign or a space is refused. If it names seeds that have no saved run, all of those are named, and a study that didn't exist isn't begun.
 - Once every retry has started, spare jobs take fresh seeds if the study isn't precise. If it then becomes precise, those go on until the last retry is saved, since a retry may widen an interval again.
-- The forecast leaves out the retries that are still to come, and the time of any try that a later one replaced. The exit code doesn't say whether `--max-time` left some untried.
+- The forecast leaves out the retries that are still to come, and the time of any try that a later one replaced. The exit code doesn't say whether `--max-time` left some untried. Those are named only with a report, so not after SIGKILL, trouble that exits with 2, or a signal that comes while the program is still opening the study.
 - A recovered seed is listed as such even while it waits for an earlier seed.
 - A run that's stopped gets SIGTERM, and SIGKILL two seconds later. One that leaves a process running for over a second after it exits fails, and that process is killed.
 - Each run is watched by a process named stet-exec. If SIGKILL ends both that and the program, the processes that the run started are left running, despite rule 7.

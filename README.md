@@ -111,7 +111,9 @@ The report then lists the seeds that succeeded after failing:
 | `timed-out` | Those whose latest try ran out of time |
 | `5,6,31` | Those seeds, apart from any that have succeeded. If the study has no saved run for one, nothing is run, and the exit code is 2 |
 
-Each is tried once, lowest first, even if the study is already precise or has used up `--max-runs`. Fresh seeds follow if it isn't precise. The whole report goes by each seed's latest saved try, so the warning about bias goes once no seed is left failed. A retry that's cut short, as by Ctrl-C or `--max-time`, leaves its seed failed for its old reason, and the same command resumes.
+Each is tried once, lowest first, even if the study is already precise or has used up `--max-runs`. Fresh seeds follow if it isn't precise. The whole report goes by each seed's latest saved try, so the warning about bias goes once no seed is left failed. A retry that's cut short, as by Ctrl-C or `--max-time`, leaves its seed failed for its old reason, and the same command resumes. After the report, standard error names each chosen seed for which `--max-time` or a signal left no try saved:
+
+    Not retried: seeds 1, 2.
 
 ## What's proved, and what's tested
 
@@ -137,7 +139,7 @@ Checked on every call: a run that's about to be saved has a seed that's unused o
 
 Only tested:
 - The loop around the proved parts: that each run that ends is recorded, that a study goes on until it's precise or its budget ends, and that a shutdown neither counts nor fails a run that it cut short.
-- Retries: that just the chosen seeds are tried again, that all are tried before a command ends, that no seed is run again after its success, and that the report is as if each latest try were the only one. That includes several jobs, signals, kills, power cuts and full disks.
+- Retries: that just the chosen seeds are tried again, that all are tried before a command ends or else are named, that no seed is run again after its success, and that the report is as if each latest try were the only one. That includes several jobs, signals, kills, power cuts and full disks.
 - The statistics, against published t tables and the textbook's formulas, and a study of 16,000 measurements against Python's results. The forecast, the progress lines, the possible bias and the warning about values that never varied are tested too.
 - Resuming after simulated kills, power cuts and full disks, several copies starting at once, and a report while a run is being saved.
 - Damaged journals: a last line that's cut anywhere, a wrong byte anywhere in the runs, several damaged lines at the end, and a second study that's joined on at any byte.

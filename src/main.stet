@@ -118,7 +118,7 @@ fn run_study(options: RunOptions) -> u8 fails Trouble {
       runner.run(edit journal, setup, inputs, budget, retries)
     })
 
-    exit_code = print_report(journal.study, options.csv, [])
+    exit_code = print_report(journal.study, options.csv, retry_notes(retries, journal.added_seeds))
     if received is some(signal) { Signals.exit_with_signal(signal) }
     exit_code
   } catch e {
@@ -134,6 +134,12 @@ fn run_study(options: RunOptions) -> u8 fails Trouble {
       io.Error(error) => file_trouble(error)
     }
   }
+}
+
+// The report lists a seed that wasn't tried with its old reason, as if it had failed again.
+fn retry_notes(chosen: [Int], tried: Set<Int>) -> List<Text> {
+  untried = chosen.filter(seed => not tried.has(seed))
+  if untried.is_empty() { [] } else { ["Not retried: {wording.seeds(untried)}."] }
 }
 
 fn report_study(options: ReportOptions) -> u8 fails Trouble {
