@@ -958,6 +958,41 @@ test "a mistake in --retry is refused before a study begins" {
   })
 }
 
+test "an option that takes a value is refused if it's given twice, even with the same value" {
+  with_simulator(() => {
+    begin_with_failures()
+    saved = read_file("runs")
+    (name, options) = each(
+      ("--retry", "--retry 2 --retry 3"),
+      ("--retry", "--retry=all --csv --retry all"),
+      ("--timeout", "--timeout 10m --timeout 1m"),
+      ("--max-runs", "--max-runs 9 --max-runs=7"),
+      ("--max-time", "--max-time 1h --max-time 2h"),
+      ("--jobs", "--jobs 1 --jobs 1"),
+      ("--plan", "--plan plan"),
+      ("--journal", "--journal other"),
+    )
+
+    var results: List<CommandResult> = [run(options)]
+    if name is "--plan" | "--journal" { results.push(show(options)) }
+    for result in results {
+      expect result.exit_code == 2 and result.stdout.is_empty()
+      expect result.stderr.contains("{name} was given twice")
+    }
+
+    expect seeds_started() == "1 2 3 4 5" and read_file("runs") == saved
+    expect read_file("other") is none
+  })
+}
+
+test "the simulator's own arguments may repeat, even if they're spelled like our options" {
+  with_simulator(() => {
+    repeated = "--jobs 1 --jobs 2 --plan a --plan a"
+    _ = run_command("{run_line("--jobs 1 --max-runs 1")} {repeated}")
+    expect Exec.calls.map(words => words.join(" ")) == ["sim --seed 1 {repeated}"]
+  })
+}
+
 fn saved_study() -> Study {
   journal.read("runs", plan.parse(read_file("plan") else panic("each test has a plan"))).study
 }
