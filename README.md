@@ -48,7 +48,7 @@ A shutdown may reach the simulator before this program, so a run is saved only i
 | `first-seed 5000` | 1 | The seeds go up from here |
 | `input-file main hall.txt` | none | A file that has to stay the same. Give a line for each. The path is the rest of the line, and is relative to the folder that you run in |
 
-**The options** go before the simulator:
+**The options** go before the simulator. One that takes a value is refused if it's given twice, in `report` too.
 
 | Option | Default | |
 |-|-|-|

@@ -70,7 +70,7 @@ fn main() -> u8 {
   // Only --help can exit with 0 and no report.
   claim if result == 0 { print_report returned _ or cli.report called }
 
-  action = cli.read<Action>("precise") catch e { return cli.report(e) }
+  action = cli.read<Action>("precise", reject_repeats: true) catch e { return cli.report(e) }
   match action {
     :run(options) => run_study(options)
     :report(options) => report_study(options)
