@@ -1368,6 +1368,19 @@ test "with --csv, the failed seeds and the warnings go to standard error" {
   })
 }
 
+test "with --csv, the warning about bias doesn't point to a mark" {
+  with_simulator(() => {
+    write_file("plan", "min-runs 3\nA 125 0.02\n")
+    for seed in 1..=4 { script_seed(seed, Script { code: 1 }) }
+    for index, value in ["1.0", "1.2", "1.1"] { prints(index + 5, "A 125 {value}") }
+    result = run("--csv --max-runs 7")
+    expect result.exit_code == 1
+    expect result.stdout == csv_heading + "A,125,1.100,0.248,0.02,99,too wide\n"
+    expect result.stderr.contains("  It's beyond the tolerance for 1 measurement.\n")
+    expect show().stdout.contains("  It's beyond the tolerance for 1 measurement, marked with !.\n")
+  })
+}
+
 test "after a signal, --csv prints the values so far, and the warning" {
   with_simulator(() => {
     script_seed(2, Script { code: 9 })
