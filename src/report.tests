@@ -309,3 +309,27 @@ test "CSV reads back as the ordinary table, but for the commas in thousands and 
   expect csv.rows(text, ',') == expected
   expect text.starts_with(csv_heading) and text.count("\n") == expected.size and not text.has('\r')
 }
+
+test "each form of the report counts the means at risk, and speaks of marks just if it has them" (
+  runs: [[Bool; 3]?; 4],
+) {
+  study = study_with("A 125 0.1\nB 125 0.2\nC 125 9", runs.map(run => if run is some(highs) {
+    values(highs.map(is_high => if is_high { 1.0 } else { 0.0 }))
+  } else {
+    Outcome.failed(:timed_out)
+  }))
+
+  at_risk = full(study).count(" !\n")
+  for printed in [full(study), as_csv(study) + beside_csv(study)] {
+    has_marks = printed.contains(" !\n")
+    expect printed.contains("mark") == has_marks and printed.has('!') == has_marks
+    if at_risk == 0 {
+      expect not printed.contains("beyond the tolerance")
+      continue
+    }
+
+    counted = if at_risk == 1 { "1 measurement" } else { "{at_risk} measurements" }
+    ending = if has_marks { ", marked with !." } else { "." }
+    expect printed.contains("\n  It's beyond the tolerance for {counted}{ending}\n")
+  }
+}
