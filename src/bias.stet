@@ -26,14 +26,14 @@ pub fn exceeds_tolerance(study: Study, index: Size) -> Bool {
   possible_shift(study, index) is some(shift) and shift > allowed
 }
 
-// For a study that has failed runs.
-pub fn warning(study: Study) -> Text {
+// For a study that has failed runs. `has_marks` says whether its table marks the means at risk.
+pub fn warning(study: Study, has_marks: Bool) -> Text {
   claim result.starts_with(headline)
 
-  "{headline}\n{details(study)}"
+  "{headline}\n{details(study, has_marks)}"
 }
 
-fn details(study: Study) -> Text {
+fn details(study: Study, has_marks: Bool) -> Text {
   percent = (F64(study.failures.size) / F64(study.finished_count()) * 100.0).to_fixed(1)
   var text = "  {study.failures.size} of {study.finished_count()} runs failed ({percent}%)"
   text.add(", and the intervals only describe the others.\n")
@@ -50,9 +50,8 @@ fn details(study: Study) -> Text {
   }
 
   if exposed > 0 {
-    text.add(
-      "  It's beyond the tolerance for {exposed.with_noun("measurement", "measurements")}, marked with !.\n"
-    )
+    text.add("  It's beyond the tolerance for {exposed.with_noun("measurement", "measurements")}")
+    text.add(if has_marks { ", marked with !.\n" } else { ".\n" })
   }
 
   if study.failures.any((_, failure) => failure is :timed_out) {

@@ -46,7 +46,7 @@ fn summary(study: Study, hardest: Row, format: Format) -> Text {
 
   var text = ""
   if not study.failures.is_empty() {
-    text.add("{failed_runs(study)}\n{bias.warning(study)}")
+    text.add("{failed_runs(study)}\n{bias.warning(study, has_marks: format is :ordinary)}")
     if format is :csv and study.counted.size >= 2 {
       text.add("  To see each measurement's possible bias, use report without --csv.\n")
     }
