@@ -135,6 +135,8 @@ Proved, and where each proof stops:
 
 Partly proved: **no run is saved if an input file differed when it ended.** What's proved is that the latest check of the files has passed whenever a finished run is kept for saving. That this check comes after the run's end, covers every file in the plan, and compares each with what the study began with is only tested.
 
+Partly proved: **`report` warns whenever an input file differs or can't be read.** What's proved is that its comparison passes a file only if it was read and has the expected checksum, and that no table is printed without a warning prepared for each of the others. That it's given the plan's files and the study's own checksums, and the wording and printing of the warnings, are only tested.
+
 Checked on every call: a run that's about to be saved has a seed that's unused or listed as failed, and either a failure or the right number of values. So does each run that's read back, whose checksum also has to match.
 
 Only tested:
@@ -143,7 +145,7 @@ Only tested:
 - The statistics, against published t tables and the textbook's formulas, and a study of 16,000 measurements against Python's results. The forecast, the progress lines, the possible bias and the warning about values that never varied are tested too.
 - Resuming after simulated kills, power cuts and full disks, several copies starting at once, and a report while a run is being saved.
 - Damaged journals: a last line that's cut anywhere, a wrong byte anywhere in the runs, several damaged lines at the end, and a second study that's joined on at any byte.
-- Plans with any mix of line ends.
+- Plans with any mix of line ends, and options that are given twice.
 - Input files that are edited, emptied, removed or put back, between sittings and at any moment around the ends of several runs. That `report` warns of just those, and of a folder, a pipe, a device or a broken link.
 - Time limits and the time budget, including while other runs are failing.
 - With real processes: time limits while the program is kept busy or reads a large input file, signals, suspension, crashes, and that nothing is left running.

@@ -41,6 +41,12 @@ pub fn Inputs.check<E>(self, meanwhile: fn() fails E) -> Bool {
 
 // The files that can't be read, or no longer have these digests, in the order of `paths`.
 pub fn differences(paths: Map<Text, Path>, digests: Map<Text, Text>) -> List<BadInput> {
+  // A file is left out only if it was read, and has its old digest.
+  claim every name, _ in paths {
+    result.any(bad => bad is :changed(named) | :unreadable(named, _) and named == name)
+      or any digest_of(read, _) returned digest { read == name and digests.get(name) == digest }
+  }
+
   var found = List<BadInput>()
   for name, path in paths {
     digest = digest_of(name, path, () => {}) catch bad {

@@ -112,6 +112,11 @@ pub fn Journal.record(edit self, run: Run) {
   claim if succeeds { @study.failures.has(run.seed) == (run.outcome is :failed(_)) }
   claim if succeeds { Study.record returned _ }
 
+  // A seed is listed as added just if a run of it was saved.
+  claim every seed: Int {
+    @added_seeds.has(seed) == ((old @added_seeds).has(seed) or (succeeds and seed == run.seed))
+  }
+
   @log.add(line_of(run))
   @log.sync()
   @study.record(run)

@@ -145,6 +145,11 @@ fn retry_notes(chosen: [Int], tried: Set<Int>) -> List<Text> {
 fn report_study(options: ReportOptions) -> u8 fails Trouble {
   claim if succeeds { last print_report returned code and result == code }
 
+  // No report is printed without a warning for each input file that's not as it was.
+  claim before print_report(_, _, notes) {
+    last inputs.differences returned found and notes.size == found.size
+  }
+
   (plan, input_paths) = load_plan()
   {
     saved = journal.read(options.journal.path(), plan)
@@ -166,6 +171,9 @@ fn print_report(study: Study, as_csv: Bool, notes: [Text]) -> u8 {
   }
 
   claim if succeeds and as_csv { io.print_error(report.beside_csv(study)) called }
+
+  // The notes are printed even if the table can't be.
+  claim print_notes(notes) called
 
   io.write_stdout(if as_csv { report.as_csv(study) } else { report.full(study) }) catch e {
     // Part of the table may have been seen, as with `| head`.
