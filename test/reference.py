@@ -90,6 +90,7 @@ def check_csv(report):
     table, _, rest = report.partition("\n\n")
     rows = list(csv.reader(result.stdout.splitlines()))
     assert rows[1:] == [re.split("  +", line)[:7] for line in table.splitlines()[1:]]
+    rest = rest.replace(", marked with !.\n", ".\n")
     assert [line for line in result.stderr.splitlines() if "--csv" not in line] == rest.splitlines()
 
 
