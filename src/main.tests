@@ -1139,6 +1139,22 @@ test "however a command's retries are cut short, it names just the chosen seeds 
   })
 }
 
+test "a signal that comes as the table is printed doesn't cut off what follows it" {
+  with_timed_simulator(() => {
+    for seed in 1..=4 { ends_after(seed, 0s, code: 1) }
+    ends_after(5, 0s)
+    _ = run("--max-runs 5")
+    ends_after(3, 20ms)
+    ends_after(4, 180ms)
+    process = start_command(run_line("--retry 5,4,3 --jobs 2 --max-runs 5 --csv"))
+    if process.wait_for_exit(1ms * each(280..=340)) is none { process.signal(:int) }
+    expect process.wait_for_exit(5s) is not none
+
+    shown = show("--csv")
+    expect process.stdout() == shown.stdout and process.stderr().contains(shown.stderr)
+  })
+}
+
 test "a retry that ends just before a shutdown reaches us leaves its old reason" {
   with_simulator(() => {
     begin_with_failures()
