@@ -44,7 +44,7 @@ None.
 - A shutdown may reach the simulator first, so a run is saved only if no signal follows within 0.1 s, whether it succeeded or failed. Its job is idle for that long. If the signal comes later, the run is taken as it ended, despite rule 5.
 - With several jobs, a study may count some more runs than it needed, since all the runs that were waiting for a slow one count when it ends. So do any that ended at about the same time, and if those widen an interval again, the study goes on.
 - Possible bias leaves out the runs after an unfinished seed, as the means do. So it's 0 if every failure is among those.
-- After SIGINT, SIGTERM or SIGHUP the program prints the table so far, and then ends by that signal.
+- After SIGINT, SIGTERM or SIGHUP the program prints the table so far, and then ends by that signal. One that comes while `run` is printing its report gives that a second to finish.
 - A simulator that can't be started ends the program with 2, and uses up no seed. The runs in progress are stopped at once, and done again on resuming. Those that were waiting out their 0.1 s are still saved.
 - A command with no `{seed}` is refused.
 - Once two runs have counted, a warning names the first measurement that has never varied, by character order of `SEAT BAND`, and says how many more haven't. If none has varied, it says to check the seed instead. Neither changes the verdict or the exit code.

@@ -5,6 +5,8 @@ import settings
 import shlex
 import sockets
 import system
+import tasks
+import unix { SignalKind }
 import ./inputs { BadInput, Inputs }
 import ./journal { Unusable }
 import ./plan { InvalidPlan, Plan }
@@ -55,8 +57,13 @@ table Exit    | code: u8 {
   trouble     | 2
 }
 
+const stop_signals: List<SignalKind> = [:int, :term, :hup]
+
 // After a signal, there has to be time to stop the runs that are in progress.
 const time_to_stop = simulator.grace * 5
+
+// How long a signal waits for a report that's being printed, which nobody may be reading.
+const time_to_print = 1s
 
 data Trouble { message: Text }
 
@@ -114,12 +121,17 @@ fn run_study(options: RunOptions) -> u8 fails Trouble {
 
     var journal = journal.open(options.journal.path(), plan, setup.words(), inputs.digests)
     retries = if options.retry is some(which) { which.choose(journal.study) } else { [] }
-    (_, received) = sockets.until_signal([:int, :term, :hup], time_to_stop, () => {
+    (_, received) = sockets.until_signal(stop_signals, time_to_stop, () => {
       runner.run(edit journal, setup, inputs, budget, retries)
     })
 
-    exit_code = print_report(journal.study, options.csv, retry_notes(retries, journal.added_seeds))
-    if received is some(signal) { Signals.exit_with_signal(signal) }
+    // A signal that comes now mustn't leave a table without what follows it.
+    notes = retry_notes(retries, journal.added_seeds)
+    (exit_code, late) = sockets.until_signal(stop_signals, time_to_print, () => {
+      tasks.uncanceled(forever, () => print_report(journal.study, options.csv, notes))
+    })
+
+    if (received else late) is some(signal) { Signals.exit_with_signal(signal) }
     exit_code
   } catch e {
     fail match e {

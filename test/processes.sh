@@ -130,6 +130,8 @@ exec 3<> unread 4> unread 3<&-
 for errors in '2> /dev/full' '2>&-' '2>&4'; do
   expect_exit 0 sh -c "\"\$0\" report --plan plan --journal suspended --csv $errors" "$PROGRAM"
   cmp out expected.csv
+  expect_exit 0 sh -c "\"\$0\" run --plan plan --journal suspended --csv ./sim {seed} $errors" "$PROGRAM"
+  cmp out expected.csv
 done
 exec 4>&-
 
