@@ -70,7 +70,8 @@ data Trouble { message: Text }
 // Apart from --help, a report is all that goes to standard output.
 claim never uses Stdout except [print_report, cli.read, cli.report]
 
-fn main() -> u8 {
+// This is pub for the tests in scenarios/.
+pub fn main() -> u8 {
   claim print_report.calls.size <= 1
   claim every print_report(_, _, _) returned code { result == code }
 

@@ -4,48 +4,16 @@ import sim
 import tasks
 import unix { SignalKind }
 import server/scenarios {
-  CommandResult, read_file, remove_file, run_command, set_disk_fault, start_command, wait,
-  write_file,
+  CommandResult, read_file, remove_file, run_command, start_command, wait, write_file,
+}
+import ./samples { csv_heading }
+import ./scenarios/machine {
+  Fate, Jobs, Length, Step, begin_with_failures, ends_after, last_scripted_seed, never_saved,
+  output_for, plan_text, prints, refusal, run, run_line, saved_study, script_seed, seeds_started,
+  show, slow_seed, step_time, with_simulator, with_timed_simulator,
 }
 
 with scenarios
-
-const plan_text = "min-runs 4\nA1 125 0.5\nA1 250 0.5\n"
-const last_scripted_seed = 20
-
-// A1 125 is 0 for even seeds and 1 for odd ones, so its margin first gets below 0.5 at seven runs.
-fn output_for(seed: Int) -> Text { "A1 125 {seed % 2}\nA1 250 {2.0 + F64(seed) / 100.0}\n" }
-
-fn script_seed(seed: Int, script: Script) { Exec.register("sim", script, ["{seed}"]) }
-
-fn slow_seed(seed: Int, time: Duration) {
-  script_seed(seed, Script { steps: [:sleep(time), :stdout(output_for(seed))] })
-}
-
-fn with_simulator(scene: fn()) {
-  scenarios.run(main, autostart: false, files: [("plan", plan_text)], () => {
-    Exec.only_scripts = true
-    Exec.register("sim", Script { code: 99, steps: [:stderr("this seed has no script")] })
-    for seed in 1..=last_scripted_seed { slow_seed(seed, 10s) }
-    scene()
-  })
-}
-
-fn run_line(options: Str) -> Text {
-  "run --plan plan --journal runs {options} sim --seed \{seed}"
-}
-
-fn run(options: Str = "") -> CommandResult { run_command(run_line(options)) }
-
-fn show(options: Str = "") -> CommandResult {
-  run_command("report --plan plan --journal runs {options}")
-}
-
-fn seeds_started() -> Text { Exec.calls.map(words => words[2]).join(" ") }
-
-fn refusal(message: Str) -> CommandResult {
-  CommandResult { exit_code: 2, stderr: "precise: {message}\n" }
-}
 
 test "a study stops as soon as it's precise" {
   with_simulator(() => {
@@ -126,11 +94,6 @@ test "a study goes on if a run that ended alongside the last one widens an inter
     expect result.exit_code == 0 and result.stdout.contains("Runs: 16 counted, 0 failed.")
   })
 }
-
-// There are few values and lengths, so that intervals narrow and widen, and runs end together.
-type Fate = low | high | crash
-type Length = u8 where 1 <= it <= 2
-type Jobs = u8 where 1 <= it <= 6
 
 test "however its runs go, a study ends only when it's precise or has used its budget" (
   runs: [(Fate, Length); 8],
@@ -422,31 +385,6 @@ test "quick runs don't flood the screen" {
   })
 }
 
-// A script's time only passes while the program is waiting for it. This simulator is a process of
-// its own, which carries on while the program is busy. Each seed's file says how its run goes.
-fn timed_simulator() -> u8 {
-  seed = Env.args()[1].to_int() else panic("it's given a seed")
-  fate = io.read_text("./seed-{seed}") catch _ { panic("each seed has a file") }
-  [ms, code] = fate.words().filter_map(word => word.to_int()) else panic("it has two numbers")
-  _ = tasks.sleep(Duration.from_ms(ms))
-  Console.print(output_for(seed))
-  u8(code)
-}
-
-fn ends_after(seed: Int, time: Duration, code: u8 = 0) {
-  write_file("seed-{seed}", "{time.ms()} {code}")
-}
-
-fn with_timed_simulator(scene: fn()) {
-  scenarios.run(
-    main,
-    autostart: false,
-    files: [("plan", plan_text)],
-    other_programs: _ => timed_simulator(),
-    scene,
-  )
-}
-
 test "the time limit is kept while other runs are failing" {
   with_timed_simulator(() => {
     ends_after(1, each(1050ms, 3s))
@@ -623,10 +561,6 @@ test "whatever the input files go through, a study runs just when they hold what
     }
   })
 }
-
-// Steps are shorter than the 0.1 s that a run waits to be saved.
-type Step = u8 where it <= 4
-const step_time = 80ms
 
 test "once a run ends while an input file is wrong, only the runs from before that are saved" (
   runs: [(Step, Bool); 3],
@@ -831,10 +765,6 @@ test "a plan that isn't text is refused" {
   })
 }
 
-fn prints(seed: Int, line: Str, after: Duration = 0s) {
-  script_seed(seed, Script { steps: [:sleep(after), :stdout("{line}\n")] })
-}
-
 test "a study is rescued by retrying its timed-out seeds, and then a list" {
   with_simulator(() => {
     write_file("plan", "min-runs 2\nA 125 5\n")
@@ -903,10 +833,6 @@ test "a study is rescued by retrying its timed-out seeds, and then a list" {
       """
     expect show() == CommandResult { stdout: third.stdout } and seeds_started() == "1 2 3 4 2 3"
   })
-}
-
-fn never_saved(seeds: Str) -> CommandResult {
-  refusal("can't retry {seeds}, for which this study has no saved run")
 }
 
 test "fresh seeds follow a retry that widens an interval, and no command tries a seed twice" {
@@ -991,18 +917,6 @@ test "the simulator's own arguments may repeat, even if they're spelled like our
     _ = run_command("{run_line("--jobs 1 --max-runs 1")} {repeated}")
     expect Exec.calls.map(words => words.join(" ")) == ["sim --seed 1 {repeated}"]
   })
-}
-
-fn saved_study() -> Study {
-  journal.read("runs", plan.parse(read_file("plan") else panic("each test has a plan"))).study
-}
-
-// Leaves a precise study in which seeds 2, 3 and 4 have exited with 9. They'd now succeed in 10 s.
-fn begin_with_failures(inputs: [Text] = []) {
-  write_file("plan", "min-runs 2\nA1 250 5\n" + inputs.map(name => "input-file {name}\n").join(""))
-  for seed in 2..=4 { script_seed(seed, Script { code: 9 }) }
-  expect run().exit_code == 0 and seeds_started() == "1 2 3 4 5"
-  for seed in 2..=4 { slow_seed(seed, 10s) }
 }
 
 test "a precise study waits for its slowest retry, and keeps to its jobs" {
@@ -1255,8 +1169,6 @@ test "over any commands, just the chosen seeds are tried again, first, and each 
     }
   })
 }
-
-const csv_heading = "seat,band,mean,margin,tolerance,runs_needed,interval\n"
 
 test "--csv prints just the table, for `run` and `report`, and can be dropped on resuming" {
   with_simulator(() => {

@@ -1,7 +1,7 @@
 import csv
 import ./estimate { Amount, Value }
 import ./outcome { Outcome, Run }
-import ./samples { study_with, values }
+import ./samples { csv_heading, study_with, values }
 
 fn three_runs() -> List<Outcome> {
   [values([1.9, 1.0, -1.0]), values([2.0, 2.0, 0.0]), values([2.1, 3.0, 1.0])]
@@ -237,8 +237,6 @@ test "apart from its list of recovered seeds, a report is as if each latest try 
 
   expect full(study) == expected.join("\n") + "\n"
 }
-
-const csv_heading = "seat,band,mean,margin,tolerance,runs_needed,interval\n"
 
 test "a CSV cell is empty until it has a number, but a seat may be named -" {
   plan_text = "- 125 2%"

@@ -15,3 +15,5 @@ pub fn study_with(plan_text: Str, outcomes: [Outcome]) -> Study {
 }
 
 pub fn values(numbers: [F64]) -> Outcome { :measured(numbers.map(number => Value(number))) }
+
+pub const csv_heading = "seat,band,mean,margin,tolerance,runs_needed,interval\n"
