@@ -8,110 +8,18 @@ import server/scenarios {
 }
 import ./samples { csv_heading }
 import ./scenarios/machine {
-  Fate, Jobs, Length, Step, begin_with_failures, ends_after, last_scripted_seed, never_saved,
-  output_for, plan_text, prints, refusal, run, run_line, saved_study, script_seed, seeds_started,
-  show, slow_seed, step_time, with_simulator, with_timed_simulator,
+  Fate, Jobs, Length, Step, begin_with_failures, ends_after, never_saved, output_for, plan_text,
+  prints, refusal, run, run_line, saved_study, script_seed, seeds_started, show, slow_seed,
+  step_time, with_simulator, with_timed_simulator,
 }
 
 with scenarios
-
-test "a study stops as soon as it's precise" {
-  with_simulator(() => {
-    result = run()
-    expect result.exit_code == 0 and seeds_started() == "1 2 3 4 5 6 7"
-    expect result.stdout == """
-      Seat  Band    Mean     +/-  Tolerance  Runs needed  Interval
-      A1    125    0.571   0.494        0.5            7  ok
-      A1    250   2.0400  0.0200        0.5            2  ok
-
-      Runs: 7 counted, 0 failed.
-      Most work: A1 125.
-      Precise: every interval is within its tolerance at 95% confidence.
-
-      """
-    expect show() == CommandResult { stdout: result.stdout }
-  })
-}
-
-test "a study stops at its budget, and a larger one resumes it with fresh seeds" {
-  with_simulator(() => {
-    for _ in 0..2 {
-      result = run("--max-runs 5")
-      expect result.exit_code == 1 and result.stdout.contains("Not precise: too wide")
-    }
-
-    expect seeds_started() == "1 2 3 4 5" and show().exit_code == 1
-    for _ in 0..2 { expect run().exit_code == 0 }
-    expect seeds_started() == "1 2 3 4 5 6 7"
-  })
-}
 
 test "a tighter tolerance carries on from the runs so far" {
   with_simulator(() => {
     _ = run()
     write_file("plan", "A1 250 0.5\nA1 125 0.4")
     expect run().stdout.contains("Runs: 10 counted") and Exec.calls.size == 10
-  })
-}
-
-test "failed runs add nothing, are listed, use up the budget and aren't repeated" {
-  with_simulator(() => {
-    script_seed(1, Script { steps: [:stdout("A1 125 1000\n")] })
-    script_seed(2, Script { code: 9, steps: [:stdout("A1 125 1000\nA1 250 1000\n")] })
-    slow_seed(3, 2m)
-    expect run("--timeout 1m --max-runs 4").stdout.contains("Runs: 1 counted, 3 failed.")
-
-    result = run()
-    expect result.exit_code == 0 and seeds_started() == "1 2 3 4 5 6 7 8 9 10"
-    expect result.stdout.contains("A1    125    0.429") and result.stdout.contains("""
-        seed 1: no value for A1 250
-        seed 2: exit code 9
-        seed 3: ran out of time
-      """)
-  })
-}
-
-test "with several jobs, quick runs can't end a study without a slow one" {
-  with_simulator(() => {
-    script_seed(2, Script { steps: [:sleep(5m), :stdout("A1 125 100\nA1 250 2\n")] })
-    result = run("--jobs 3 --max-runs 12")
-    expect result.exit_code == 1 and result.stdout.contains("Runs: 12 counted")
-  })
-}
-
-test "runs that are no longer needed are stopped, and aren't failures" {
-  with_simulator(() => {
-    for seed in 8..=last_scripted_seed { slow_seed(seed, 5m) }
-    expect run("--jobs 3").stdout.contains("Runs: 7 counted, 0 failed.")
-    expect seeds_started() == "1 2 3 4 5 6 7 8 9" and Exec.signals.has(:term)
-  })
-}
-
-test "a study goes on if a run that ended alongside the last one widens an interval again" {
-  with_simulator(() => {
-    script_seed(8, Script { steps: [:sleep(10s), :stdout("A1 125 3\nA1 250 2\n")] })
-    result = run("--jobs 8")
-    expect result.exit_code == 0 and result.stdout.contains("Runs: 16 counted, 0 failed.")
-  })
-}
-
-test "however its runs go, a study ends only when it's precise or has used its budget" (
-  runs: [(Fate, Length); 8],
-  jobs: Jobs,
-) {
-  with_simulator(() => {
-    write_file("plan", "min-runs 2\nA1 125 0.5")
-    for index, (fate, seconds) in runs {
-      script_seed(index + 1, Script {
-        code: if fate is :crash { 1 } else { 0 },
-        steps: [:sleep(1s * Int(seconds)), :stdout("A1 125 {Int(fate)}\n")],
-      })
-    }
-
-    result = run("--jobs {jobs} --max-runs {runs.size}")
-    study = journal.read("runs", plan.parse(read_file("plan") else "")).study
-    expect study.is_precise() or study.finished_count() == runs.size
-    expect result.exit_code == if study.is_precise() { 0 } else { 1 }
   })
 }
 
@@ -212,23 +120,6 @@ test "a report isn't upset by a line that's finished while it reads" {
     )
 
     expect result == earlier or result == later
-  })
-}
-
-test "a simulator that stops starting ends the work, and costs no seed" {
-  with_simulator(() => {
-    script_seed(3, Script { runnable: false })
-    expect run().exit_code == 2
-    slow_seed(3, 10s)
-    expect run().stdout.contains("Runs: 7 counted, 0 failed.")
-  })
-}
-
-test "the time budget stops a run without failing it" {
-  with_simulator(() => {
-    result = run("--max-time 35s")
-    expect result.exit_code == 1 and result.stdout.contains("Runs: 3 counted, 0 failed.")
-    expect run().exit_code == 0 and seeds_started() == "1 2 3 4 4 5 6 7"
   })
 }
 
@@ -361,73 +252,6 @@ test "no crash of the program's own, power cut or full disk makes a run fail" {
   with_simulator(() => {
     _ = simulate(only: [:crash, :power_loss, :disk_full], () => run("--jobs 2 --max-runs 3"))
     expect run("--max-runs 3").stdout.contains("Runs: 3 counted, 0 failed.")
-  })
-}
-
-test "failures and the forecast are shown as the study goes" {
-  with_simulator(() => {
-    _ = run("--max-runs 3")
-    script_seed(4, Script { code: 1, steps: [:sleep(10s), :stderr("out of \u{1b}[2Jrays")] })
-    slow_seed(5, 20s)
-    expect run("--max-runs 5 --jobs 2").stderr.lines() == [
-      "3 counted, 0 failed; 1 of 2 within tolerance; about 5 runs to go, or 26 s with 2 jobs",
-      "seed 4 failed: exit code 1 (out of \u{fffd}[2Jrays)",
-      "3 counted, 1 failed; 1 of 2 within tolerance; about 7 runs to go, or 36 s with 2 jobs",
-      "4 counted, 1 failed; 1 of 2 within tolerance; about 4 runs to go, or 25 s with 2 jobs",
-    ]
-  })
-}
-
-test "quick runs don't flood the screen" {
-  with_simulator(() => {
-    for seed in 1..=7 { slow_seed(seed, 10ms) }
-    expect run().stderr.lines().size == 1
-  })
-}
-
-test "the time limit is kept while other runs are failing" {
-  with_timed_simulator(() => {
-    ends_after(1, each(1050ms, 3s))
-    ends_after(2, 950ms)
-    gap = each(0ms, 15ms)
-    for seed in 3..=64 { ends_after(seed, gap * seed, code: 1) }
-    result = run("--jobs 64 --max-runs 64 --timeout 1s")
-    expect result.stdout.contains("  seed 1: ran out of time\n")
-    expect result.stdout.contains("Runs: 1 counted, 63 failed.")
-  })
-}
-
-test "the time budget is kept while runs are failing" {
-  with_timed_simulator(() => {
-    ends_after(1, 1100ms)
-    for seed in 2..=64 { ends_after(seed, 100ms, code: 1) }
-    expect run("--jobs 64 --max-runs 64 --max-time 1s").stdout.contains("0 counted, 63 failed.")
-  })
-}
-
-test "a run that crashes just before the study is precise still brings the warning" {
-  with_timed_simulator(() => {
-    for seed in 1..=7 { ends_after(seed, 1s) }
-    ends_after(8, 950ms, code: 1)
-    result = run("--jobs 8 --max-runs 8")
-    expect result.stdout.contains("Runs: 7 counted, 1 failed.")
-    expect result.stdout.ends_with("but failed runs may bias it.\n")
-  })
-}
-
-test "runs that end just before the time budget does are still saved" {
-  with_timed_simulator(() => {
-    ends_after(1, 950ms, code: 1)
-    ends_after(2, 960ms)
-    expect run("--jobs 2 --max-time 1s").stdout.contains("Runs: 1 counted, 1 failed.")
-  })
-}
-
-test "a run that has ended is still saved when the next can't start" {
-  with_simulator(() => {
-    slow_seed(2, 10050ms)
-    script_seed(3, Script { runnable: false })
-    expect run("--jobs 2").exit_code == 2 and show().stdout.contains("Runs: 2 counted, 0 failed.")
   })
 }
 

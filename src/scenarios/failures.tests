@@ -1,0 +1,65 @@
+// Runs that fail or run out of time, and a simulator that can't be started.
+import exec { Script }
+import server/scenarios
+import ./machine {
+  ends_after, run, script_seed, seeds_started, show, slow_seed, with_simulator,
+  with_timed_simulator,
+}
+
+with scenarios
+
+test "failed runs add nothing, are listed, use up the budget and aren't repeated" {
+  with_simulator(() => {
+    script_seed(1, Script { steps: [:stdout("A1 125 1000\n")] })
+    script_seed(2, Script { code: 9, steps: [:stdout("A1 125 1000\nA1 250 1000\n")] })
+    slow_seed(3, 2m)
+    expect run("--timeout 1m --max-runs 4").stdout.contains("Runs: 1 counted, 3 failed.")
+
+    result = run()
+    expect result.exit_code == 0 and seeds_started() == "1 2 3 4 5 6 7 8 9 10"
+    expect result.stdout.contains("A1    125    0.429") and result.stdout.contains("""
+        seed 1: no value for A1 250
+        seed 2: exit code 9
+        seed 3: ran out of time
+      """)
+  })
+}
+
+test "a run that crashes just before the study is precise still brings the warning" {
+  with_timed_simulator(() => {
+    for seed in 1..=7 { ends_after(seed, 1s) }
+    ends_after(8, 950ms, code: 1)
+    result = run("--jobs 8 --max-runs 8")
+    expect result.stdout.contains("Runs: 7 counted, 1 failed.")
+    expect result.stdout.ends_with("but failed runs may bias it.\n")
+  })
+}
+
+test "the time limit is kept while other runs are failing" {
+  with_timed_simulator(() => {
+    ends_after(1, each(1050ms, 3s))
+    ends_after(2, 950ms)
+    gap = each(0ms, 15ms)
+    for seed in 3..=64 { ends_after(seed, gap * seed, code: 1) }
+    result = run("--jobs 64 --max-runs 64 --timeout 1s")
+    expect result.stdout.contains("  seed 1: ran out of time\n")
+    expect result.stdout.contains("Runs: 1 counted, 63 failed.")
+  })
+}
+
+test "a simulator that stops starting ends the work, and costs no seed" {
+  with_simulator(() => {
+    script_seed(3, Script { runnable: false })
+    expect run().exit_code == 2
+    slow_seed(3, 10s)
+    expect run().stdout.contains("Runs: 7 counted, 0 failed.")
+  })
+}
+
+test "a run that has ended is still saved when the next can't start" {
+  with_simulator(() => {
+    slow_seed(2, 10050ms)
+    script_seed(3, Script { runnable: false })
+    expect run("--jobs 2").exit_code == 2 and show().stdout.contains("Runs: 2 counted, 0 failed.")
+  })
+}
