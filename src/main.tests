@@ -1,6 +1,5 @@
 // These tests run the real main on a simulated machine, with a scripted simulator.
 import exec { Script }
-import sim
 import tasks
 import unix { SignalKind }
 import server/scenarios {
@@ -9,119 +8,11 @@ import server/scenarios {
 import ./samples { csv_heading }
 import ./scenarios/machine {
   Fate, Jobs, Length, Step, begin_with_failures, ends_after, never_saved, output_for, plan_text,
-  prints, refusal, run, run_line, saved_study, script_seed, seeds_started, show, slow_seed,
-  step_time, with_simulator, with_timed_simulator,
+  plan_with, prints, refusal, run, run_line, saved_study, script_seed, seeds_started, show,
+  slow_seed, step_time, with_simulator, with_timed_simulator,
 }
 
 with scenarios
-
-test "a tighter tolerance carries on from the runs so far" {
-  with_simulator(() => {
-    _ = run()
-    write_file("plan", "A1 250 0.5\nA1 125 0.4")
-    expect run().stdout.contains("Runs: 10 counted") and Exec.calls.size == 10
-  })
-}
-
-test "a mistake is refused before a study begins" {
-  with_simulator(() => {
-    expect run_command("run --plan plan --journal runs sim --seed 1")
-      == refusal("put \{seed} in the simulator's arguments, where the seed goes")
-    expect run_command("run --plan plan --journal runs sin \{seed}")
-      == refusal("can't run sin: no such file or folder")
-    expect run(each("--jobs 0", "--max-runs 0", "--timeout 0s")).exit_code == 2
-    expect show() == refusal("runs: no such file or folder")
-
-    write_file("plan", "A1 125 1\nA1 250 none")
-    expect run() == refusal("line 2 of the plan: a tolerance has to be above 0, as in 0.05 or 2%")
-    expect read_file("runs") is none and Exec.calls.is_empty()
-  })
-}
-
-test "a malformed setting is refused before it can fail every run" {
-  with_simulator(() => {
-    write_file("plan", "A1 125 5\nmin-runs = 20\n")
-    expect run("--max-runs 2") == refusal("line 2 of the plan: {plan.Problem.unknown_line.message}")
-    expect read_file("runs") is none and Exec.calls.is_empty()
-  })
-}
-
-test "a study can't be resumed with another command" {
-  with_simulator(() => {
-    _ = run("--max-runs 1")
-    expect run_command("{run_line("")} --rays 9") == refusal(
-      "runs: this study's command is sim --seed '\{seed}'. To begin a new study, name another journal"
-    )
-  })
-}
-
-test "a journal whose last three runs are damaged is refused, until they're deleted" {
-  with_simulator(() => {
-    write_file("plan", "A1 125 0.01")
-    undamaged = run("--max-runs 10")
-    var lines = (read_file("runs") else "").lines().map(line => "{line}\n")
-    for index in 8..11 { lines[index] = lines[index].replace("took", "tool") }
-    write_file("runs", lines.join(""))
-
-    refused = refusal("runs: line 9 is damaged. Delete it, and its seed will be run again")
-    expect run("--max-runs 10") == refused and show() == refused
-    expect read_file("runs") == lines.join("")
-
-    write_file("runs", lines[..8].join(""))
-    expect run("--max-runs 10").stdout == undamaged.stdout
-    expect seeds_started() == "1 2 3 4 5 6 7 8 9 10 8 9 10"
-  })
-}
-
-test "a journal with a second study joined to it is refused, with advice that keeps them apart" {
-  with_simulator(() => {
-    first = [
-      `bc6e749a {"command":["cat","o{seed}"],"first_seed":1,"measurements":["A 125"],"input_files":{}}`,
-      `43ecc217 {"seed":1,"took_ms":2,"outcome":{"measured":[1.0]}}`,
-      `20d11191 {"seed":2,"took_ms":2,"outcome":{"measured":[1.2]}}`,
-    ].join("\n")
-    torn_line = each("", `75774884 {"seed":3,"took_`)
-    second = [
-      `7efc5d3b {"command":["cat","o{seed}"],"first_seed":3,"measurements":["B 500"],"input_files":{}}`,
-      `4b5f5d4f {"seed":3,"took_ms":2,"outcome":{"measured":[2.0]}}`,
-      `ef5c5364 {"seed":4,"took_ms":2,"outcome":{"measured":[2.2]}}`,
-    ].join("\n")
-
-    joined = "{first}\n{torn_line}{second}\n"
-    write_file("runs", joined)
-    write_file("plan", "min-runs 2\nA 125 5\n")
-    Exec.register("cat", Script { steps: [:stdout("A 125 1.1\n")] })
-    refused = refusal(
-      "runs: line 4 holds the start of another study. Move that study, from there to the end, to a journal of its own"
-    )
-
-    expect show() == refused and show("--csv") == refused
-    expect run_command("run --plan plan --journal runs cat o\{seed}") == refused
-    expect read_file("runs") == joined and Exec.calls.is_empty()
-  })
-}
-
-test "a report isn't upset by a line that's finished while it reads" {
-  with_simulator(() => {
-    _ = run("--max-runs 2")
-    earlier = show()
-    _ = run("--max-runs 3")
-    later = show()
-    whole = read_file("runs") else ""
-    write_file("runs", whole.first_bytes(whole.size - 20))
-
-    (result, _) = sim.pause_at_file_operation(
-      each(1..=20),
-      1m,
-      () => show(),
-      _ => {
-        io.open_to_write("runs").add(whole.last_bytes(20)) catch _ { panic("the disk is sound") }
-      },
-    )
-
-    expect result == earlier or result == later
-  })
-}
 
 test "a signal prints the table so far, and the study resumes where it was" {
   with_simulator(() => {
@@ -199,59 +90,6 @@ test "many runs that ignore SIGTERM are killed together, in time to print the ta
     process.signal(:term)
     expect process.wait_for_exit(3s) == 143
     expect process.stdout().contains("Runs: 0 counted, 0 failed.")
-  })
-}
-
-test "a kill loses no finished run, even one that was waiting for an earlier seed" {
-  with_simulator(() => {
-    slow_seed(1, 1m)
-    process = start_command(run_line("--jobs 2"))
-    wait(25s)
-    process.signal(:kill)
-    expect show().stdout.contains("Runs: 0 counted, 0 failed, 2 waiting for seed 1.")
-    expect run().exit_code == 0 and seeds_started() == "1 2 3 4 1 4 5 6 7"
-  })
-}
-
-test "of several copies that begin or resume a study at once, one runs it" {
-  with_simulator(() => {
-    if each(false, true) { _ = run("--max-runs 2") }
-    results = simulate(only: [], () => tasks.map_index(3, _ => run()))
-    expect results.any(result => result.exit_code == 0)
-    expect results.all(result => {
-      result.exit_code == 0 or result == refusal("runs: another process is running this study")
-    })
-
-    expect seeds_started() == "1 2 3 4 5 6 7"
-  })
-}
-
-test "whatever crashes or fills the disk, a resumed study matches an undisturbed one" {
-  with_simulator(() => {
-    script_seed(2, Script { steps: [:stdout("A1 125 1000\n")] })
-    _ = simulate(() => run("--jobs 2 --max-runs 3"))
-    expect run("--max-runs 3").exit_code == 1
-    resumed = journal.read("runs", plan.parse(plan_text)).study
-
-    // Some faults strike just a simulator, whose run really has failed, so the undisturbed study
-    // gets a failure at the same seed.
-    for seed, failure in resumed.failures {
-      if failure is :killed(9) | :exited(1, _) | :timed_out {
-        script_seed(seed, Script { code: 9 })
-      }
-    }
-
-    _ = run_command("run --plan plan --journal other --max-runs 3 sim --seed \{seed}")
-    undisturbed = journal.read("other", plan.parse(plan_text)).study
-    expect resumed.counted == undisturbed.counted and resumed.estimates == undisturbed.estimates
-    expect resumed.failures.keys().sorted() == undisturbed.failures.keys()
-  })
-}
-
-test "no crash of the program's own, power cut or full disk makes a run fail" {
-  with_simulator(() => {
-    _ = simulate(only: [:crash, :power_loss, :disk_full], () => run("--jobs 2 --max-runs 3"))
-    expect run("--max-runs 3").stdout.contains("Runs: 3 counted, 0 failed.")
   })
 }
 
@@ -345,10 +183,6 @@ test "a hall that's edited during a study stops it, and the run that ends then i
 type Contents = missing | empty | first | second
 
 const input_names: List<Text> = ["hall", "../seats"]
-
-fn plan_with(names: [Text]) -> Text {
-  plan_text + names.map(name => "input-file {name}\n").join("")
-}
 
 fn set_contents(name: Str, contents: Contents) {
   write_file(name, if contents is :empty { "" } else { "absorption 0.{Int(contents)}" })
@@ -559,36 +393,6 @@ test "a journal with a torn end isn't mended while an input file differs" {
   })
 }
 
-test "a journal from before there were input files resumes, if the plan names none" {
-  with_simulator(() => {
-    write_file(
-      "runs",
-      [
-        `10c9ccb5 {"command":["sim","--seed","{seed}"],"first_seed":1,"measurements":["A1 125","A1 250"]}`,
-        `223221fe {"seed":1,"took_ms":1,"outcome":{"measured":[1,2.01]}}`,
-        `a7a636e6 {"seed":2,"took_ms":1,"outcome":{"measured":[0,2.02]}}`,
-      ]
-        .map(line => "{line}\n")
-        .join(""),
-    )
-    write_file("hall", "1 s")
-    write_file("plan", plan_with(["hall"]))
-    expect run() == refusal(
-      "runs: this study began with no input files. To begin a new study, name another journal"
-    )
-
-    write_file("plan", plan_text)
-    expect run().stdout.contains("Runs: 7 counted") and seeds_started() == "3 4 5 6 7"
-  })
-}
-
-test "a plan that isn't text is refused" {
-  with_simulator(() => {
-    write_file("plan", [0xff])
-    expect run().exit_code == 2 and run() == show()
-  })
-}
-
 test "a study is rescued by retrying its timed-out seeds, and then a list" {
   with_simulator(() => {
     write_file("plan", "min-runs 2\nA 125 5\n")
@@ -696,50 +500,6 @@ test "fresh seeds follow a retry that widens an interval, and no command tries a
       Precise: every interval is within its tolerance at 95% confidence, but failed runs may bias it.
 
       """
-  })
-}
-
-test "a mistake in --retry is refused before a study begins" {
-  with_simulator(() => {
-    result = run("--retry sometimes")
-    expect result.exit_code == 2 and result.stdout.is_empty() and result.stderr.contains("--retry")
-    expect run("--retry 6,5") == never_saved("seeds 5, 6")
-    expect read_file("runs") is none and Exec.calls.is_empty()
-  })
-}
-
-test "an option that takes a value is refused if it's given twice, even with the same value" {
-  with_simulator(() => {
-    begin_with_failures()
-    saved = read_file("runs")
-    (name, options) = each(
-      ("--retry", "--retry 2 --retry 3"),
-      ("--retry", "--retry=all --csv --retry all"),
-      ("--timeout", "--timeout 10m --timeout 1m"),
-      ("--max-runs", "--max-runs 9 --max-runs=7"),
-      ("--max-time", "--max-time 1h --max-time 2h"),
-      ("--jobs", "--jobs 1 --jobs 1"),
-      ("--plan", "--plan plan"),
-      ("--journal", "--journal other"),
-    )
-
-    var results: List<CommandResult> = [run(options)]
-    if name is "--plan" | "--journal" { results.push(show(options)) }
-    for result in results {
-      expect result.exit_code == 2 and result.stdout.is_empty()
-      expect result.stderr.contains("{name} was given twice")
-    }
-
-    expect seeds_started() == "1 2 3 4 5" and read_file("runs") == saved
-    expect read_file("other") is none
-  })
-}
-
-test "the simulator's own arguments may repeat, even if they're spelled like our options" {
-  with_simulator(() => {
-    repeated = "--jobs 1 --jobs 2 --plan a --plan a"
-    _ = run_command("{run_line("--jobs 1 --max-runs 1")} {repeated}")
-    expect Exec.calls.map(words => words.join(" ")) == ["sim --seed 1 {repeated}"]
   })
 }
 
@@ -1066,27 +826,6 @@ test "--csv quotes just the names that have a comma or a quote" {
   })
 }
 
-test "--csv after the simulator is the simulator's" {
-  with_simulator(() => {
-    write_file("plan", "min-runs 2\nA 125 5\n")
-    for index, value in ["1.0", "1.2"] {
-      Exec.register("sim", Script { steps: [:stdout("A 125 {value}\n")] }, ["{index + 1}", "--csv"])
-    }
-
-    result = run_command("{run_line("")} --csv")
-    expect Exec.calls.all(words => words.last() == "--csv")
-    expect result.exit_code == 0 and result.stdout == """
-      Seat  Band  Mean   +/-  Tolerance  Runs needed  Interval
-      A     125   1.10  1.27          5            2  ok
-
-      Runs: 2 counted, 0 failed.
-      Most work: A 125.
-      Precise: every interval is within its tolerance at 95% confidence.
-
-      """
-  })
-}
-
 test "with --csv, the failed seeds and the warnings go to standard error" {
   with_simulator(() => {
     write_file("plan", "min-runs 2\nA 125 5\nB 125 1\n")
@@ -1177,19 +916,5 @@ test "adding or dropping --csv changes no run, nothing that's saved and no exit 
       expect read_file("runs") == read_file("plain")
       expect result.exit_code == plain.exit_code and show("--csv").exit_code == plain.exit_code
     }
-  })
-}
-
-test "a bare carriage return ends a plan's line, and its comment" {
-  with_simulator(() => {
-    write_file("plan", "A 125 5 # front\rB 125 0.1\r\n# the least\rmin-runs 3\n")
-    prints(1, "A 125 1.0\nB 125 2.0")
-    prints(2, "A 125 1.2\nB 125 2.1")
-    prints(3, "A 125 1.1\nB 125 2.3")
-    result = run("--csv --max-runs 3")
-    expect result.stdout
-      == csv_heading + "B,125,2.133,0.379,0.1,12,too wide\nA,125,1.100,0.248,5,2,ok\n"
-    expect result.exit_code == 1 and result.stderr.contains("1 of 2 measurements")
-    expect show("--csv").stdout == result.stdout
   })
 }

@@ -12,6 +12,11 @@ import ../study { Study }
 with scenarios
 
 pub const plan_text = "min-runs 4\nA1 125 0.5\nA1 250 0.5\n"
+
+pub fn plan_with(names: [Text]) -> Text {
+  plan_text + names.map(name => "input-file {name}\n").join("")
+}
+
 pub const last_scripted_seed = 20
 
 // A1 125 is 0 for even seeds and 1 for odd ones, so its margin first gets below 0.5 at seven runs.

@@ -1,0 +1,76 @@
+// Journals that are torn, damaged, or joined to another.
+import exec { Script }
+import io
+import sim
+import server/scenarios { read_file, run_command, write_file }
+import ./machine { refusal, run, seeds_started, show, with_simulator }
+
+with scenarios
+
+test "a report isn't upset by a line that's finished while it reads" {
+  with_simulator(() => {
+    _ = run("--max-runs 2")
+    earlier = show()
+    _ = run("--max-runs 3")
+    later = show()
+    whole = read_file("runs") else ""
+    write_file("runs", whole.first_bytes(whole.size - 20))
+
+    (result, _) = sim.pause_at_file_operation(
+      each(1..=20),
+      1m,
+      () => show(),
+      _ => {
+        io.open_to_write("runs").add(whole.last_bytes(20)) catch _ { panic("the disk is sound") }
+      },
+    )
+
+    expect result == earlier or result == later
+  })
+}
+
+test "a journal whose last three runs are damaged is refused, until they're deleted" {
+  with_simulator(() => {
+    write_file("plan", "A1 125 0.01")
+    undamaged = run("--max-runs 10")
+    var lines = (read_file("runs") else "").lines().map(line => "{line}\n")
+    for index in 8..11 { lines[index] = lines[index].replace("took", "tool") }
+    write_file("runs", lines.join(""))
+
+    refused = refusal("runs: line 9 is damaged. Delete it, and its seed will be run again")
+    expect run("--max-runs 10") == refused and show() == refused
+    expect read_file("runs") == lines.join("")
+
+    write_file("runs", lines[..8].join(""))
+    expect run("--max-runs 10").stdout == undamaged.stdout
+    expect seeds_started() == "1 2 3 4 5 6 7 8 9 10 8 9 10"
+  })
+}
+
+test "a journal with a second study joined to it is refused, with advice that keeps them apart" {
+  with_simulator(() => {
+    first = [
+      `bc6e749a {"command":["cat","o{seed}"],"first_seed":1,"measurements":["A 125"],"input_files":{}}`,
+      `43ecc217 {"seed":1,"took_ms":2,"outcome":{"measured":[1.0]}}`,
+      `20d11191 {"seed":2,"took_ms":2,"outcome":{"measured":[1.2]}}`,
+    ].join("\n")
+    torn_line = each("", `75774884 {"seed":3,"took_`)
+    second = [
+      `7efc5d3b {"command":["cat","o{seed}"],"first_seed":3,"measurements":["B 500"],"input_files":{}}`,
+      `4b5f5d4f {"seed":3,"took_ms":2,"outcome":{"measured":[2.0]}}`,
+      `ef5c5364 {"seed":4,"took_ms":2,"outcome":{"measured":[2.2]}}`,
+    ].join("\n")
+
+    joined = "{first}\n{torn_line}{second}\n"
+    write_file("runs", joined)
+    write_file("plan", "min-runs 2\nA 125 5\n")
+    Exec.register("cat", Script { steps: [:stdout("A 125 1.1\n")] })
+    refused = refusal(
+      "runs: line 4 holds the start of another study. Move that study, from there to the end, to a journal of its own"
+    )
+
+    expect show() == refused and show("--csv") == refused
+    expect run_command("run --plan plan --journal runs cat o\{seed}") == refused
+    expect read_file("runs") == joined and Exec.calls.is_empty()
+  })
+}
