@@ -2,7 +2,7 @@
 import exec { Script }
 import server/scenarios
 import ./machine {
-  ends_after, run, script_seed, seeds_started, show, slow_seed, with_simulator,
+  ends_after, prints, run, script_seed, seeds_started, show, slow_seed, with_simulator,
   with_timed_simulator,
 }
 
@@ -10,7 +10,7 @@ with scenarios
 
 test "failed runs add nothing, are listed, use up the budget and aren't repeated" {
   with_simulator(() => {
-    script_seed(1, Script { steps: [:stdout("A1 125 1000\n")] })
+    prints(1, "A1 125 1000")
     script_seed(2, Script { code: 9, steps: [:stdout("A1 125 1000\nA1 250 1000\n")] })
     slow_seed(3, 2m)
     expect run("--timeout 1m --max-runs 4").stdout.contains("Runs: 1 counted, 3 failed.")

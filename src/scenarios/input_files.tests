@@ -1,13 +1,10 @@
 // Input files that change: between commands, during a study, and before a report.
-import exec { Script }
 import server/scenarios { CommandResult, read_file, remove_file, start_command, wait, write_file }
-import ../journal
-import ../plan
 import ../samples { csv_heading }
 import ../study
 import ./machine {
-  Step, ends_after, plan_with, prints, refusal, run, run_line, script_seed, seeds_started, show,
-  slow_seed, step_time, with_simulator, with_timed_simulator,
+  Step, add_hall_to_plan, ends_after, plan_with, prints, refusal, run, run_line, saved_study,
+  seeds_started, show, slow_seed, step_time, with_simulator, with_timed_simulator,
 }
 
 with scenarios
@@ -38,9 +35,7 @@ fn unreadable_warning(name: Str) -> Text {
 
 test "a study doesn't resume on another hall, and does once the old one is back" {
   with_simulator(() => {
-    for seed, value in ["1.0", "1.2", "1.1"] {
-      script_seed(seed + 1, Script { steps: [:stdout("A 125 {value}\n")] })
-    }
+    for seed, value in ["1.0", "1.2", "1.1"] { prints(seed + 1, "A 125 {value}") }
 
     write_file("plan", "min-runs 2\ninput-file main hall.txt  # the model\nA 125 5\n")
     write_file("main hall.txt", "absorption 0.30\n")
@@ -106,8 +101,7 @@ test "a study and its report are refused if the plan names another set of input 
 
 test "an input file that can't be read is named, and only stops `run`" {
   with_simulator(() => {
-    write_file("hall", "1 s")
-    write_file("plan", plan_with(["hall"]))
+    add_hall_to_plan()
     report = run().stdout
     remove_file("hall")
     expect run() == refusal("can't read the input file hall: no such file or folder")
@@ -121,8 +115,7 @@ test "an input file that can't be read is named, and only stops `run`" {
 
 test "a journal with a torn end isn't mended while an input file differs" {
   with_simulator(() => {
-    write_file("hall", "1 s")
-    write_file("plan", plan_with(["hall"]))
+    add_hall_to_plan()
     _ = run("--max-runs 2")
     torn = (read_file("runs") else "").trim_suffix("}\n")
     write_file("runs", torn)
@@ -133,9 +126,7 @@ test "a journal with a torn end isn't mended while an input file differs" {
 
 test "a hall that's edited during a study stops it, and the run that ends then is done again" {
   with_simulator(() => {
-    for seed, value in ["1.0", "1.2", "1.1"] {
-      script_seed(seed + 1, Script { steps: [:sleep(10s), :stdout("A 125 {value}\n")] })
-    }
+    for seed, value in ["1.0", "1.2", "1.1"] { prints(seed + 1, "A 125 {value}", after: 10s) }
 
     write_file("plan", "min-runs 3\ninput-file hall.txt  # the model\nA 125 5\n")
     write_file("hall.txt", "absorption 0.30\n")
@@ -179,7 +170,7 @@ test "once a run ends while an input file is wrong, only the runs from before th
     code = process.wait_for_exit(5s)
 
     spoils_a_run = wrong is not :first and runs.any(run => edited_at <= run.0 < edited_at + lasts)
-    study = journal.read("runs", plan.parse(plan_with(input_names))).study
+    study = saved_study()
     for index, (step, _) in runs {
       expect study.is_fresh(index + 1) == (spoils_a_run and step >= edited_at)
     }
@@ -187,14 +178,13 @@ test "once a run ends while an input file is wrong, only the runs from before th
     if spoils_a_run { expect code == 2 and process.stderr().contains(name) }
     if wrong is :first { expect code == 1 }
     expect run("--max-runs 3").exit_code == 1
-    expect journal.read("runs", plan.parse(plan_with(input_names))).study.finished_count() == 3
+    expect saved_study().finished_count() == 3
   })
 }
 
 test "an edit is reported when the time budget ends, even if no run has ended since" {
   with_simulator(() => {
-    write_file("hall", "1 s")
-    write_file("plan", plan_with(["hall"]))
+    add_hall_to_plan()
     process = start_command(run_line("--max-time 15s"))
     wait(12s)
     write_file("hall", "2 s")
@@ -206,8 +196,7 @@ test "an edit is reported when the time budget ends, even if no run has ended si
 test "an edit stops the runs in progress, and doesn't fail them or one that runs out of time" {
   with_simulator(() => {
     for seed in 2..=3 { slow_seed(seed, 1h) }
-    write_file("hall", "1 s")
-    write_file("plan", plan_with(["hall"]))
+    add_hall_to_plan()
     process = start_command(run_line("--jobs 2 --timeout 1m"))
     wait(30s)
     write_file("hall", "2 s")
@@ -218,8 +207,7 @@ test "an edit stops the runs in progress, and doesn't fail them or one that runs
 
 test "a signal ends a study with input files as it does any other" {
   with_simulator(() => {
-    write_file("hall", "1 s")
-    write_file("plan", plan_with(["hall"]))
+    add_hall_to_plan()
     process = start_command(run_line(""))
     wait(15s)
     process.signal(:term)

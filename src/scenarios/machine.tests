@@ -13,8 +13,14 @@ with scenarios
 
 pub const plan_text = "min-runs 4\nA1 125 0.5\nA1 250 0.5\n"
 
-pub fn plan_with(names: [Text]) -> Text {
-  plan_text + names.map(name => "input-file {name}\n").join("")
+pub fn plan_with(input_files: [Text], base: Str = plan_text) -> Text {
+  base + input_files.map(name => "input-file {name}\n").join("")
+}
+
+// Makes the file `hall`, and names it as the plan's one input file.
+pub fn add_hall_to_plan() {
+  write_file("hall", "1 s")
+  write_file("plan", plan_with(["hall"]))
 }
 
 pub const last_scripted_seed = 20
@@ -22,6 +28,7 @@ pub const last_scripted_seed = 20
 // A1 125 is 0 for even seeds and 1 for odd ones, so its margin first gets below 0.5 at seven runs.
 pub fn output_for(seed: Int) -> Text { "A1 125 {seed % 2}\nA1 250 {2.0 + F64(seed) / 100.0}\n" }
 
+// Each seed takes 10 s and prints `output_for` it, until the test gives it another script.
 pub fn with_simulator(scene: fn()) {
   scenarios.run(main.main, autostart: false, files: [("plan", plan_text)], () => {
     Exec.only_scripts = true
@@ -41,6 +48,7 @@ pub fn prints(seed: Int, line: Str, after: Duration = 0s) {
   script_seed(seed, Script { steps: [:sleep(after), :stdout("{line}\n")] })
 }
 
+// The test has to say how each seed goes, with `ends_after`.
 pub fn with_timed_simulator(scene: fn()) {
   scenarios.run(
     main.main,
@@ -78,7 +86,7 @@ pub fn show(options: Str = "") -> CommandResult {
 
 // Leaves a precise study in which seeds 2, 3 and 4 have exited with 9. They'd now succeed in 10 s.
 pub fn begin_with_failures(inputs: [Text] = []) {
-  write_file("plan", "min-runs 2\nA1 250 5\n" + inputs.map(name => "input-file {name}\n").join(""))
+  write_file("plan", plan_with(inputs, base: "min-runs 2\nA1 250 5\n"))
   for seed in 2..=4 { script_seed(seed, Script { code: 9 }) }
   expect run().exit_code == 0 and seeds_started() == "1 2 3 4 5"
   for seed in 2..=4 { slow_seed(seed, 10s) }
@@ -86,8 +94,8 @@ pub fn begin_with_failures(inputs: [Text] = []) {
 
 pub fn seeds_started() -> Text { Exec.calls.map(words => words[2]).join(" ") }
 
-pub fn saved_study() -> Study {
-  journal.read("runs", plan.parse(read_file("plan") else panic("each test has a plan"))).study
+pub fn saved_study(path: Path = "runs") -> Study {
+  journal.read(path, plan.parse(read_file("plan") else panic("each test has a plan"))).study
 }
 
 pub fn refusal(message: Str) -> CommandResult {

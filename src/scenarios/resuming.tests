@@ -2,11 +2,9 @@
 import exec { Script }
 import tasks
 import server/scenarios { run_command, start_command, wait, write_file }
-import ../journal
-import ../plan
 import ./machine {
-  plan_text, plan_with, refusal, run, run_line, script_seed, seeds_started, show, slow_seed,
-  with_simulator,
+  add_hall_to_plan, plan_text, prints, refusal, run, run_line, saved_study, script_seed,
+  seeds_started, show, slow_seed, with_simulator,
 }
 
 with scenarios
@@ -40,8 +38,7 @@ test "a journal from before there were input files resumes, if the plan names no
         .map(line => "{line}\n")
         .join(""),
     )
-    write_file("hall", "1 s")
-    write_file("plan", plan_with(["hall"]))
+    add_hall_to_plan()
     expect run() == refusal(
       "runs: this study began with no input files. To begin a new study, name another journal"
     )
@@ -71,10 +68,10 @@ test "no crash of the program's own, power cut or full disk makes a run fail" {
 
 test "whatever crashes or fills the disk, a resumed study matches an undisturbed one" {
   with_simulator(() => {
-    script_seed(2, Script { steps: [:stdout("A1 125 1000\n")] })
+    prints(2, "A1 125 1000")
     _ = simulate(() => run("--jobs 2 --max-runs 3"))
     expect run("--max-runs 3").exit_code == 1
-    resumed = journal.read("runs", plan.parse(plan_text)).study
+    resumed = saved_study()
 
     // Some faults strike just a simulator, whose run really has failed, so the undisturbed study
     // gets a failure at the same seed.
@@ -85,7 +82,7 @@ test "whatever crashes or fills the disk, a resumed study matches an undisturbed
     }
 
     _ = run_command("run --plan plan --journal other --max-runs 3 sim --seed \{seed}")
-    undisturbed = journal.read("other", plan.parse(plan_text)).study
+    undisturbed = saved_study("other")
     expect resumed.counted == undisturbed.counted and resumed.estimates == undisturbed.estimates
     expect resumed.failures.keys().sorted() == undisturbed.failures.keys()
   })

@@ -2,12 +2,10 @@
 import exec { Script }
 import unix { SignalKind }
 import server/scenarios { start_command, wait }
-import ../journal
-import ../plan
 import ../study
 import ./machine {
-  begin_with_failures, ends_after, output_for, plan_text, run, run_line, script_seed, seeds_started,
-  show, slow_seed, with_simulator, with_timed_simulator,
+  begin_with_failures, ends_after, output_for, prints, run, run_line, saved_study, script_seed,
+  seeds_started, show, slow_seed, with_simulator, with_timed_simulator,
 }
 
 with scenarios
@@ -35,7 +33,7 @@ test "a script that exits with 0 just before a shutdown reaches us isn't a faile
 
 test "a simulator that answers a shutdown with its values so far isn't counted" {
   with_simulator(() => {
-    script_seed(1, Script { steps: [:sleep(10s), :stdout("A1 125 1000\nA1 250 1000\n")] })
+    prints(1, "A1 125 1000\nA1 250 1000", after: 10s)
     process = start_command(run_line(""))
     wait(10050ms)
     process.signal(:term)
@@ -105,7 +103,7 @@ test "however runs end, a shutdown leaves out those from its last 0.1 s, and kee
     process.signal(:term)
     expect process.wait_for_exit(5s) is not none
 
-    study = journal.read("runs", plan.parse(plan_text)).study
+    study = saved_study()
     for index, (_, is_early, _) in runs { expect study.is_fresh(index + 1) == not is_early }
   })
 }

@@ -1,12 +1,10 @@
 // When a study stops: once it's precise, or when its budget of runs or of time ends.
 import exec { Script }
-import server/scenarios { CommandResult, read_file, write_file }
-import ../journal
-import ../plan
+import server/scenarios { CommandResult, write_file }
 import ../study
 import ./machine {
-  Fate, Jobs, Length, ends_after, last_scripted_seed, run, script_seed, seeds_started, show,
-  slow_seed, with_simulator, with_timed_simulator,
+  Fate, Jobs, Length, ends_after, last_scripted_seed, prints, run, saved_study, script_seed,
+  seeds_started, show, slow_seed, with_simulator, with_timed_simulator,
 }
 
 with scenarios
@@ -31,7 +29,7 @@ test "a study stops as soon as it's precise" {
 
 test "with several jobs, quick runs can't end a study without a slow one" {
   with_simulator(() => {
-    script_seed(2, Script { steps: [:sleep(5m), :stdout("A1 125 100\nA1 250 2\n")] })
+    prints(2, "A1 125 100\nA1 250 2", after: 5m)
     result = run("--jobs 3 --max-runs 12")
     expect result.exit_code == 1 and result.stdout.contains("Runs: 12 counted")
   })
@@ -47,7 +45,7 @@ test "runs that are no longer needed are stopped, and aren't failures" {
 
 test "a study goes on if a run that ended alongside the last one widens an interval again" {
   with_simulator(() => {
-    script_seed(8, Script { steps: [:sleep(10s), :stdout("A1 125 3\nA1 250 2\n")] })
+    prints(8, "A1 125 3\nA1 250 2", after: 10s)
     result = run("--jobs 8")
     expect result.exit_code == 0 and result.stdout.contains("Runs: 16 counted, 0 failed.")
   })
@@ -80,7 +78,7 @@ test "however its runs go, a study ends only when it's precise or has used its b
     }
 
     result = run("--jobs {jobs} --max-runs {runs.size}")
-    study = journal.read("runs", plan.parse(read_file("plan") else "")).study
+    study = saved_study()
     expect study.is_precise() or study.finished_count() == runs.size
     expect result.exit_code == if study.is_precise() { 0 } else { 1 }
   })
