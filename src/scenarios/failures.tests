@@ -58,7 +58,8 @@ test "a simulator that stops starting ends the work, and costs no seed" {
 
 test "a run that has ended is still saved when the next can't start" {
   with_simulator(() => {
-    slow_seed(2, 10050ms)
+    // Seed 2 is still waiting to be saved when seed 3 takes seed 1's job.
+    slow_seed(2, 10s + 50ms)
     script_seed(3, Script { runnable: false })
     expect run("--jobs 2").exit_code == 2 and show().stdout.contains("Runs: 2 counted, 0 failed.")
   })

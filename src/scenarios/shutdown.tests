@@ -4,40 +4,50 @@ import unix { SignalKind }
 import server/scenarios { start_command, wait }
 import ../study
 import ./machine {
-  begin_with_failures, ends_after, output_for, prints, run, run_line, saved_study, script_seed,
+  begin_with_failures, ends_after, output_for, run, run_line, saved_study, script_seed,
   seeds_started, show, slow_seed, with_simulator, with_timed_simulator,
 }
 
 with scenarios
 
+const run_time = 10s
+
+// This is half of the 0.1 s that a run waits to be saved.
+const signal_delay = 50ms
+
+// Scripts a run that the shutdown will end with this exit code, once it has printed `output`.
+fn cut_short(seed: Int, code: Int, output: Str = "") {
+  script_seed(seed, Script { code, steps: [:sleep(run_time), :stdout(output)] })
+}
+
+// Starts a study, and signals it just after its first run has ended. Returns the report.
+fn shut_down(options: Str = "", signal: SignalKind = :term) -> Text {
+  process = start_command(run_line(options))
+  wait(run_time + signal_delay)
+  process.signal(signal)
+  expect process.wait_for_exit(5s) == Int(signal.exit_code())
+  process.stdout()
+}
+
 test "a simulator that dies just before a shutdown reaches us isn't a failed run" {
   with_simulator(() => {
-    script_seed(1, Script { code: 143, steps: [:sleep(10s)] })
-    process = start_command(run_line(""))
-    wait(10050ms)
-    process.signal(:term)
-    expect process.wait_for_exit(5s) == 143 and process.stdout().contains("0 failed")
+    cut_short(1, code: 143)
+    expect shut_down().contains("0 failed")
   })
 }
 
 // In `simulator | awk ...`, awk and the shell exit with 0 when the simulator is killed.
 test "a script that exits with 0 just before a shutdown reaches us isn't a failed run" {
   with_simulator(() => {
-    script_seed(1, Script { steps: [:sleep(10s)] })
-    process = start_command(run_line(""))
-    wait(10050ms)
-    process.signal(:term)
-    expect process.wait_for_exit(5s) == 143 and process.stdout().contains("0 failed")
+    cut_short(1, code: 0)
+    expect shut_down().contains("0 failed")
   })
 }
 
 test "a simulator that answers a shutdown with its values so far isn't counted" {
   with_simulator(() => {
-    prints(1, "A1 125 1000\nA1 250 1000", after: 10s)
-    process = start_command(run_line(""))
-    wait(10050ms)
-    process.signal(:term)
-    expect process.wait_for_exit(5s) == 143 and process.stdout().contains("0 counted, 0 failed")
+    cut_short(1, code: 0, output: "A1 125 1000\nA1 250 1000\n")
+    expect shut_down().contains("0 counted, 0 failed")
 
     slow_seed(1, 10s)
     expect run().stdout.contains("A1    125    0.571") and seeds_started() == "1 1 2 3 4 5 6 7"
@@ -52,11 +62,8 @@ test "whatever a shutdown leaves of a run's output and exit code, its seed still
   with_simulator(() => {
     // The last value is left out or cut to something that isn't a number.
     output = "A1 125 1\nA1 250 -".first_bytes(printed).repeat(if repeats_it { 2 } else { 1 })
-    script_seed(1, Script { code, steps: [:sleep(10s), :stdout(output)] })
-    process = start_command(run_line(""))
-    wait(10050ms)
-    process.signal(each(SignalKind.int, :term, :hup))
-    expect process.wait_for_exit(5s) is not none
+    cut_short(1, code, output)
+    _ = shut_down(signal: each(SignalKind.int, :term, :hup))
 
     slow_seed(1, 10s)
     expect run("--max-runs 1").stdout.contains("Runs: 1 counted, 0 failed.")
@@ -66,11 +73,8 @@ test "whatever a shutdown leaves of a run's output and exit code, its seed still
 test "a retry that ends just before a shutdown reaches us leaves its old reason" {
   with_simulator(() => {
     begin_with_failures()
-    script_seed(2, Script { code: each(0, 143), steps: [:sleep(10s), :stdout(output_for(2))] })
-    process = start_command(run_line("--retry all"))
-    wait(10050ms)
-    process.signal(:term)
-    expect process.wait_for_exit(5s) == 143
+    cut_short(2, code: each(0, 143), output: output_for(2))
+    _ = shut_down("--retry all")
     expect show().stdout.contains("Failed runs:\n  seeds 2, 3, 4: exit code 9\n\n")
   })
 }
