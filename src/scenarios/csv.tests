@@ -4,7 +4,8 @@ import unix { SignalKind }
 import server/scenarios { CommandResult, read_file, run_command, start_command, wait, write_file }
 import ../samples { csv_heading }
 import ./machine {
-  Fate, Jobs, prints, refusal, run, run_line, saved_study, script_seed, show, with_simulator,
+  Fate, Jobs, prints, refusal, run, run_line, saved_study, script_fate, script_seed, show,
+  with_simulator,
 }
 
 with scenarios
@@ -155,14 +156,9 @@ test "adding or dropping --csv changes no run, nothing that's saved and no exit 
   with_simulator(() => {
     write_file("plan", "min-runs 2\nA1 125 0.5")
     for (has_csv, retries, max_runs, fates) in sittings {
-      for index, fate in fates {
-        script_seed(index + 1, Script {
-          code: if fate is :crash { 1 } else { 0 },
-          steps: [:sleep(1s), :stdout("A1 125 {Int(fate)}\n")],
-        })
-      }
+      for index, fate in fates { script_fate(index + 1, fate) }
 
-      options = "--max-runs {max_runs} {if retries { "--retry all" } else { "" }}"
+      options = "--max-runs {max_runs} --timeout 3s {if retries { "--retry all" } else { "" }}"
       start = Exec.calls.size
       plain = run_command("run --plan plan --journal plain {options} sim --seed \{seed}")
       middle = Exec.calls.size

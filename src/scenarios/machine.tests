@@ -107,9 +107,21 @@ pub fn never_saved(seeds: Str) -> CommandResult {
 }
 
 // There are few values and lengths, so that intervals narrow and widen, and runs end together.
-pub type Fate = low | high | crash
+pub type Fate = low | high | crash | overrun
 pub type Length = u8 where 1 <= it <= 2
 pub type Jobs = u8 where 1 <= it <= 6
+
+// A low run gives 0 for A1 125, and a high one gives 1. One that overruns takes an hour, so the
+// command needs a --timeout that's longer than any Length.
+pub fn script_fate(seed: Int, fate: Fate, seconds: Length = 1) {
+  script_seed(seed, Script {
+    code: if fate is :crash { 1 } else { 0 },
+    steps: [
+      :sleep(if fate is :overrun { 1h } else { 1s * Int(seconds) }),
+      :stdout("A1 125 {Int(fate)}\n"),
+    ],
+  })
+}
 
 // Steps are shorter than the 0.1 s that a run waits to be saved.
 pub type Step = u8 where it <= 4

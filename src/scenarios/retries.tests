@@ -1,11 +1,10 @@
 // Which seeds --retry tries again, in what order, and what the report then says.
-import exec { Script }
 import tasks
 import server/scenarios { CommandResult, start_command, wait, write_file }
 import ../study
 import ./machine {
-  Jobs, Length, begin_with_failures, never_saved, prints, refusal, run, run_line, saved_study,
-  script_seed, seeds_started, show, slow_seed, with_simulator,
+  Fate, Jobs, Length, begin_with_failures, never_saved, prints, refusal, run, run_line, saved_study,
+  script_fate, seeds_started, show, slow_seed, with_simulator,
 }
 
 with scenarios
@@ -166,26 +165,17 @@ test "of several copies that retry at once, each seed is run by one" {
   })
 }
 
-type Ending = low | high | crash | overrun
 type Choice = nothing | all_failed | timed_out | even_seeds
-data Sitting { choice: Choice, runs: [(Ending, Length); 5], jobs: Jobs, max_runs: Jobs }
+data Sitting { choice: Choice, runs: [(Fate, Length); 5], jobs: Jobs, max_runs: Jobs }
 
 test "over any commands, just the chosen seeds are tried again, first, and each has its say" (
   sittings: [Sitting; 3],
 ) {
   with_simulator(() => {
     write_file("plan", "min-runs 2\nA1 125 0.5")
-    var latest = Map<Int, Ending>()
+    var latest = Map<Int, Fate>()
     for Sitting { choice, runs, jobs, max_runs } in sittings {
-      for index, (ending, seconds) in runs {
-        script_seed(index + 1, Script {
-          code: if ending is :crash { 1 } else { 0 },
-          steps: [
-            :sleep(if ending is :overrun { 1h } else { 1s * Int(seconds) }),
-            :stdout("A1 125 {Int(ending)}\n"),
-          ],
-        })
-      }
+      for index, (fate, seconds) in runs { script_fate(index + 1, fate, seconds) }
 
       seeds = latest.keys().sorted()
       failed = seeds.filter(seed => latest[seed] is :crash | :overrun)
@@ -214,12 +204,12 @@ test "over any commands, just the chosen seeds are tried again, first, and each 
 
       var values = List<F64>(), has_gap = false
       for seed in 1..=runs.size {
-        ending = latest.get(seed)
-        expect (study.failures.get(seed) is some(:timed_out)) == (ending == :overrun)
-        expect (study.failures.get(seed) is some(:exited(1, _))) == (ending == :crash)
-        has_gap = has_gap or ending is none
+        fate = latest.get(seed)
+        expect (study.failures.get(seed) is some(:timed_out)) == (fate == :overrun)
+        expect (study.failures.get(seed) is some(:exited(1, _))) == (fate == :crash)
+        has_gap = has_gap or fate is none
         if has_gap and seed <= budget { expect study.is_precise() }
-        if not has_gap and ending is some(:low | :high) { values.push(F64(Int(ending == :high))) }
+        if not has_gap and fate is some(:low | :high) { values.push(F64(Int(fate == :high))) }
       }
 
       expect study.counted.size == values.size

@@ -1,9 +1,8 @@
 // When a study stops: once it's precise, or when its budget of runs or of time ends.
-import exec { Script }
 import server/scenarios { CommandResult, write_file }
 import ../study
 import ./machine {
-  Fate, Jobs, Length, ends_after, last_scripted_seed, prints, run, saved_study, script_seed,
+  Fate, Jobs, Length, ends_after, last_scripted_seed, prints, run, saved_study, script_fate,
   seeds_started, show, slow_seed, with_simulator, with_timed_simulator,
 }
 
@@ -70,14 +69,9 @@ test "however its runs go, a study ends only when it's precise or has used its b
 ) {
   with_simulator(() => {
     write_file("plan", "min-runs 2\nA1 125 0.5")
-    for index, (fate, seconds) in runs {
-      script_seed(index + 1, Script {
-        code: if fate is :crash { 1 } else { 0 },
-        steps: [:sleep(1s * Int(seconds)), :stdout("A1 125 {Int(fate)}\n")],
-      })
-    }
+    for index, (fate, seconds) in runs { script_fate(index + 1, fate, seconds) }
 
-    result = run("--jobs {jobs} --max-runs {runs.size}")
+    result = run("--jobs {jobs} --max-runs {runs.size} --timeout 3s")
     study = saved_study()
     expect study.is_precise() or study.finished_count() == runs.size
     expect result.exit_code == if study.is_precise() { 0 } else { 1 }
