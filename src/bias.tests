@@ -1,5 +1,5 @@
-import ./outcome { Outcome, Run }
-import ./samples { study_with, values }
+import ./outcome { Outcome }
+import ./samples { measured, run_with, study_with, values }
 
 test "the possible shift is what the worse extreme would really do to the mean" (
   numbers: List<i8>,
@@ -19,32 +19,33 @@ test "the possible shift is what the worse extreme would really do to the mean" 
   expect possible_shift(study, 0) is some(shift) and shift.is_near(worst, 1e-9)
 }
 
-type Fate = unfinished | crashed | gave(i8)
+type LaterRun = unfinished | crashed | gave(i8)
 
-// Seeds 1 and 2 give 0 and 1, and later ones meet these fates. `crash` is what a crashed run gives.
-fn study_of(fates: [Fate], crash: Outcome) -> Study {
+// Seeds 1 and 2 give 0 and 1, and these runs follow. `crash` is what a crashed run gives.
+fn study_ending_in(runs: [LaterRun], crash: Outcome) -> Study {
   var study = study_with("A1 125 1", [values([0.0]), values([1.0])])
-  for index, fate in fates {
-    outcome = match fate {
+  for index, run in runs {
+    outcome = match run {
       :unfinished => continue
       :crashed => crash
       :gave(number) => values([F64(number)])
     }
 
-    study.record(Run { seed: index + 3, took_ms: 0, outcome })
+    study.record(run_with(index + 3, outcome))
   }
 
   study
 }
 
 test "the possible shift is still what would really happen, whichever runs are unfinished" (
-  fates: List<Fate>,
+  runs: List<LaterRun>,
 ) {
-  study = study_of(fates, :failed(:killed(9)))
+  study = study_ending_in(runs, :failed(:killed(9)))
   estimate = study.estimates[0]
   var worst = 0.0
   for extreme in [estimate.lowest, estimate.highest] {
-    worst = max(worst, (study_of(fates, values([extreme])).estimates[0].mean - estimate.mean).abs())
+    worst =
+      max(worst, (study_ending_in(runs, values([extreme])).estimates[0].mean - estimate.mean).abs())
   }
 
   expect (possible_shift(study, 0) else 0.0).is_near(worst, 1e-9)
@@ -53,9 +54,7 @@ test "the possible shift is still what would really happen, whichever runs are u
 test "runs that don't count yet don't hide a possible bias" {
   crash = Outcome.failed(:killed(9))
   var study = study_with("A1 125 0.9", [values([0.0]), values([4.0]), crash, crash])
-  for seed in 6..=100 {
-    study.record(Run { seed, took_ms: 0, outcome: values([2.0]) })
-  }
+  for seed in 6..=100 { study.record(measured(seed, [2.0])) }
 
   expect possible_shift(study, 0) == 1.0 and exceeds_tolerance(study, 0)
 }

@@ -1,5 +1,5 @@
 import ./outcome { Outcome, Run }
-import ./samples { study_with, values }
+import ./samples { measured, study_with, values }
 
 // A standard deviation of 1 takes 99 runs to reach a margin of 0.2.
 fn spread() -> List<Outcome> {
@@ -21,9 +21,7 @@ test "runs are expected to fail as often as they have" {
 
 test "waiting runs needn't be run again, but the one that they wait for is still to come" {
   var study = study_with("min-runs 5\nA1 125 9\nA1 250 9", spread())
-  for seed in 5..10 {
-    study.record(Run { seed, took_ms: 0, outcome: values([0.0, 7.0]) })
-  }
+  for seed in 5..10 { study.record(measured(seed, [0.0, 7.0])) }
 
   expect of(study) is :about(1, _)
 }

@@ -1,26 +1,25 @@
 import file_details
 import system { FakeDisk, FakeLog }
 import ./outcome { Failure }
+import ./samples { failed, measured }
 
 with Fs, Disk, FileInfo, FileControl = FakeDisk.new(), Log = FakeLog.new()
 
 const two_bands = plan.parse("A1 125 1\nA1 250 1")
 const command: List<Text> = ["sim", "--seed"]
 
-fn measured(seed: Int) -> Run {
-  Run { seed, took_ms: 5, outcome: :measured([0.1, F64(seed) / 3.0]) }
-}
+fn good_run(seed: Int) -> Run { measured(seed, [0.1, F64(seed) / 3.0]) }
 
 fn save_runs(seeds: [Int]) {
   var journal = open("j", two_bands, command)
-  for seed in seeds { journal.record(measured(seed)) }
+  for seed in seeds { journal.record(good_run(seed)) }
 }
 
 fn saved_lines() -> List<Text> { io.read_text("j").lines().map(line => "{line}\n") }
 
 test "a study comes back exactly as it was" {
   var journal = open("j", two_bands, command)
-  for seed in [4, 1] { journal.record(measured(seed)) }
+  for seed in [4, 1] { journal.record(good_run(seed)) }
   journal.record(Run { seed: 2, took_ms: 7, outcome: :failed(:missing("A1 250", 1)) })
   (restored, live) = (read("j", two_bands).study, journal.study)
   expect restored.plan == live.plan and restored.estimates == live.estimates
@@ -120,7 +119,7 @@ test "one wrong byte, even in place of a newline, can cost only the last run" {
 }
 
 test "a torn run whose last words look like another run is still just torn" {
-  words = json.encode(measured(2))
+  words = json.encode(good_run(2))
   {
     var journal = open("j", two_bands, command)
     journal.record(Run { seed: 1, took_ms: 5, outcome: :failed(:exited(1, words)) })
@@ -135,7 +134,7 @@ test "a power cut that garbles the run being saved loses no other" {
   save_runs([1, 2])
   {
     var log = io.open_appender("j")
-    log.add(line_of(measured(3)))
+    log.add(line_of(good_run(3)))
   }
 
   Disk.restart(each(0..40))
@@ -150,7 +149,7 @@ test "a line whose sync failed doesn't cost the runs that are saved after it" {
   // This is what a run leaves if its sync fails, and so does cutting the line off again.
   {
     file = io.open_to_write("j")
-    file.add(line_of(measured(2)))
+    file.add(line_of(good_run(2)))
     Fs.failing_syncs = 1
     expect file.sync() fails io.Error { .. }
     Fs.lose_added_bytes()
@@ -173,14 +172,10 @@ test "a run that's in the file twice is refused" {
   expect read("j", two_bands) fails Unusable.unexpected_run(4, 1)
 }
 
-fn failed(seed: Int, failure: Failure) -> Run {
-  Run { seed, took_ms: 9, outcome: :failed(failure) }
-}
-
 test "a seed may have more runs until one succeeds, and none after that" {
   {
     var journal = open("j", two_bands, command)
-    for run in [failed(1, :timed_out), measured(2), failed(1, :killed(9))] { journal.record(run) }
+    for run in [failed(1, :timed_out), good_run(2), failed(1, :killed(9))] { journal.record(run) }
   }
 
   expect read("j", two_bands).study.failures == Map.of_pairs([(1, Failure.killed(9))])
@@ -188,14 +183,14 @@ test "a seed may have more runs until one succeeds, and none after that" {
   study = read("j", two_bands).study
   expect study.counted == [2, 1] and study.failures.is_empty()
 
-  io.append_lines("j", line_of(each(measured(1), failed(1, :timed_out))))
+  io.append_lines("j", line_of(each(good_run(1), failed(1, :timed_out))))
   expect read("j", two_bands) fails Unusable.unexpected_run(6, 1)
 }
 
 test "a retry that's torn or can't be saved leaves its seed failed, for its old reason" {
   var journal = open("j", two_bands, command)
   journal.record(failed(1, :timed_out))
-  retry = each(measured(1), failed(1, :killed(9)))
+  retry = each(good_run(1), failed(1, :killed(9)))
   io.save("torn", io.read_text("j") + line_of(retry).trim_suffix("\n"))
   Fs.free_bytes = 0
   expect journal.record(retry) fails io.Error { reason: :full, .. }
@@ -207,7 +202,7 @@ test "a retry that's torn or can't be saved leaves its seed failed, for its old 
 test "a run that can't be saved doesn't count" {
   var journal = open("j", two_bands, command)
   Fs.free_bytes = 0
-  expect journal.record(measured(1)) fails io.Error { reason: :full, .. }
+  expect journal.record(good_run(1)) fails io.Error { reason: :full, .. }
   expect journal.study.counted.is_empty()
 }
 
@@ -225,7 +220,7 @@ test "wherever a journal is cut, a study that's joined to it is named, if its he
   save_runs([1, 2])
   whole = io.read("j")
   heading = saved_lines()[0].trim_suffix("\n")
-  rest = each("", "\n", "\n{line_of(measured(3))}", "\r\n", line_of(measured(3)), heading)
+  rest = each("", "\n", "\n{line_of(good_run(3))}", "\r\n", line_of(good_run(3)), heading)
   for cut in 1..=whole.size { expect_kept_apart(whole[..cut], heading + rest) }
 }
 
@@ -256,7 +251,7 @@ test "whatever a second study is of, and whatever a crash left before it, it's n
 
   expect_kept_apart(
     concat([io.read("j"), torn_line.filter(byte => byte != '\n')]),
-    heading + (line_of(measured(3)) + line_of(measured(4))).first_bytes(kept_bytes),
+    heading + (line_of(good_run(3)) + line_of(good_run(4))).first_bytes(kept_bytes),
   )
 }
 

@@ -1,7 +1,7 @@
 import csv
 import ./estimate { Amount, Value }
 import ./outcome { Outcome, Run }
-import ./samples { csv_heading, study_with, values }
+import ./samples { FewSeeds, csv_heading, measured, run_with, study_with, values }
 
 fn three_runs() -> List<Outcome> {
   [values([1.9, 1.0, -1.0]), values([2.0, 2.0, 0.0]), values([2.1, 3.0, 1.0])]
@@ -61,7 +61,7 @@ test "every failed seed is listed with its reason" {
 
 test "runs that don't count yet are mentioned" {
   var study = study_with("A1 125 1", [values([1.0])])
-  study.record(Run { seed: 3, took_ms: 0, outcome: values([1.0]) })
+  study.record(measured(3, [1.0]))
   expect full(study).contains("Runs: 1 counted, 0 failed, 1 waiting for seed 2.")
 }
 
@@ -127,7 +127,7 @@ test "whatever order runs end in, each failed seed is listed once, beside its ow
       expected.push("{seed} {if late { "ran out of time" } else { "killed by signal 11" }}")
     }
 
-    study.record(Run { seed, took_ms: 0, outcome })
+    study.record(run_with(seed, outcome))
   }
 
   text = full(study)
@@ -169,7 +169,7 @@ test "the report warns of just the measurements whose counted values are all the
   )
 
   // This one is waiting for an earlier seed, so it's in no interval.
-  study.record(Run { seed: 9, took_ms: 0, outcome: values([7.0, 7.0, 7.0, 7.0]) })
+  study.record(measured(9, [7.0, 7.0, 7.0, 7.0]))
 
   var same = List<Text>()
   for index, name in names {
@@ -193,17 +193,14 @@ test "the report warns of just the measurements whose counted values are all the
 test "recovered seeds are listed in rising order, whether they count or wait" {
   late = Outcome.failed(:timed_out)
   var study = study_with("A1 125 1", [values([1.0]), late, late])
-  for outcome in [late, values([2.0])] { study.record(Run { seed: 1000, took_ms: 0, outcome }) }
+  for outcome in [late, values([2.0])] { study.record(run_with(1000, outcome)) }
   expect full(study).contains("2 failed, 1 waiting for seed 4.\nRecovered: seed 1000.\nForecast:")
 
-  for seed in [3, 2] {
-    study.record(Run { seed, took_ms: 0, outcome: values([3.0]) })
-  }
+  for seed in [3, 2] { study.record(measured(seed, [3.0])) }
 
   expect full(study).contains("for seed 4.\nRecovered: seeds 2, 3, 1000.\nMost work:")
 }
 
-type FewSeeds = Int where 1 <= it <= 6
 type Try = late | crashed | gave(i8)
 
 test "apart from its list of recovered seeds, a report is as if each latest try were the only one" (

@@ -1,12 +1,12 @@
-import ./outcome { Outcome, Run }
-import ./samples { study_with, values }
+import ./outcome { Outcome }
+import ./samples { run_with, study_with, values }
 
 // Seed 5 has never finished, seed 6 is waiting for it, and seed 3's latest try crashed.
 fn mixed_study() -> Study {
   late = Outcome.failed(:timed_out)
   var study = study_with("A1 125 1", [late, values([1.0]), late])
   for (seed, outcome) in [(10, late), (6, values([1.0])), (4, late), (3, :failed(:killed(9)))] {
-    study.record(Run { seed, took_ms: 0, outcome })
+    study.record(run_with(seed, outcome))
   }
 
   study

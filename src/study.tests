@@ -1,15 +1,7 @@
-fn study_of(plan_text: Str) -> Study { Study(plan.parse(plan_text)) }
-
-fn measured(seed: Int, values: [F64]) -> Run {
-  Run { seed, took_ms: 1000, outcome: :measured(values.map(value => Value(value))) }
-}
-
-fn failed(seed: Int) -> Run {
-  Run { seed, took_ms: 1000, outcome: :failed(:missing("A1 125", 1)) }
-}
+import ./samples { FewSeeds, failed, measured, study_with }
 
 test "identical values aren't precise before the minimum, and failures don't count toward it" {
-  var study = study_of("min-runs 3\nA1 125 1")
+  var study = study_with("min-runs 3\nA1 125 1")
   for run in [measured(1, [2.0]), measured(2, [2.0]), failed(3)] { study.record(run) }
   expect not study.is_precise()
   study.record(measured(4, [2.0]))
@@ -17,7 +9,7 @@ test "identical values aren't precise before the minimum, and failures don't cou
 }
 
 test "one wide interval is enough to keep a study from being precise" {
-  var study = study_of("min-runs 2\nA1 125 1\nA1 250 1\nA1 500 1")
+  var study = study_with("min-runs 2\nA1 125 1\nA1 250 1\nA1 500 1")
   var values = [0.0, 0.0, 0.0]
   study.record(measured(1, values))
   values[each(0..3)] = 1.0
@@ -26,7 +18,7 @@ test "one wide interval is enough to keep a study from being precise" {
 }
 
 test "quick runs wait for a slow one with an earlier seed" {
-  var study = study_of("min-runs 2\nA1 125 1")
+  var study = study_with("min-runs 2\nA1 125 1")
   for seed in 2..=4 { study.record(measured(seed, [1.0])) }
   expect study.counted.is_empty() and not study.is_precise()
   study.record(measured(1, [101.0]))
@@ -34,13 +26,13 @@ test "quick runs wait for a slow one with an earlier seed" {
 }
 
 test "a run with too few values, or a seed from before the first, isn't accepted" {
-  study = study_of("first-seed 5\nA1 125 1\nA1 250 1")
+  study = study_with("first-seed 5\nA1 125 1\nA1 250 1")
   expect not study.accepts(measured(5, [1.0])) and not study.accepts(measured(4, [1.0, 1.0]))
   expect study.accepts(measured(5, [1.0, 1.0]))
 }
 
 test "a retry counts at once, unless an earlier seed has never finished" {
-  var study = study_of("A1 125 1")
+  var study = study_with("A1 125 1")
   for run in [failed(1), failed(2), measured(3, [3.0]), failed(5)] { study.record(run) }
   for seed in [5, 2] { study.record(measured(seed, [F64(seed)])) }
   expect study.counted == [3, 2] and study.waiting.keys() == [5] and study.failures.keys() == [1]
@@ -48,12 +40,10 @@ test "a retry counts at once, unless an earlier seed has never finished" {
   expect study.counted == [3, 2, 4, 5] and study.estimates[0].mean.is_near(3.5, 1e-9)
 }
 
-type FewSeeds = Int where 1 <= it <= 6
-
 test "runs in any order, with repeats, agree with a plain list" (
   arrivals: List<(FewSeeds, (i8, i8)?)>,
 ) {
-  var study = study_of("A1 125 1\nA1 250 1"), latest = Map<Int, (i8, i8)?>()
+  var study = study_with("A1 125 1\nA1 250 1"), latest = Map<Int, (i8, i8)?>()
   for (seed, pair) in arrivals {
     run = if pair is some((a, b)) { measured(seed, [F64(a), F64(b)]) } else { failed(seed) }
     has_succeeded = latest.has(seed) and latest[seed] is not none
