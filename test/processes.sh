@@ -51,6 +51,37 @@ expect_text out 'could bias the answer'
 has_ended left.pid || fail "a leftover process is still running"
 rm seed-* ./*.pid
 
+echo "each failed run is listed with its own reason, and what it printed is left out"
+printf 'min-runs 2\nA 125 5\n' > two-runs.plan
+cat > faulty.sh <<'END'
+case $1 in
+1) echo A 125 9; echo A 125 9;;
+2) echo A 125 9; kill -9 $$;;
+3) echo A 125 9; echo tracing >&2; echo no mesh >&2; exit 3;;
+4) echo A 125 1.0;;
+5) echo A 125 1.2;;
+esac
+END
+expect_exit 0 "$PROGRAM" run --plan two-runs.plan --journal reasons sh faulty.sh '{seed}'
+diff - out <<'END'
+Seat  Band  Mean   +/-  Tolerance  Runs needed  Interval  Possible bias
+A     125   1.10  1.27          5            2  ok        0.0600
+
+Failed runs:
+  seed 1: more than one value for A 125
+  seed 2: killed by signal 9
+  seed 3: exit code 3 (no mesh)
+
+Warning: failed runs could bias the answer.
+  3 of 5 runs failed (60.0%), and the intervals only describe the others.
+  Possible bias is how far a mean would move if the failed runs had all given the most
+  extreme value seen so far. Their real values could be further out still.
+
+Runs: 2 counted, 3 failed.
+Most work: A 125.
+Precise: every interval is within its tolerance at 95% confidence, but failed runs may bias it.
+END
+
 echo "a time limit stops all that a run started"
 echo "$hang" > seed-1
 expect_exit 1 "$PROGRAM" run --plan plan --journal slow --timeout 2s --max-runs 1 ./sim '{seed}'

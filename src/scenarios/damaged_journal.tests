@@ -3,7 +3,7 @@ import exec { Script }
 import io
 import sim
 import server/scenarios { read_file, run_command, write_file }
-import ./machine { refusal, run, seeds_started, show, with_simulator }
+import ./machine { refusal, run, seeds_started, show, with_simulator, write_journal }
 
 with scenarios
 
@@ -26,6 +26,51 @@ test "a report isn't upset by a line that's finished while it reads" {
     )
 
     expect result == earlier or result == later
+  })
+}
+
+test "a torn last run is done again, with a word about it, and the whole ones are kept" {
+  with_simulator(() => {
+    write_file("plan", "min-runs 5\nA 125 5\n")
+    write_journal(
+      [
+        `bc6e749a {"command":["cat","o{seed}"],"first_seed":1,"measurements":["A 125"],"input_files":{}}`,
+        `55718508 {"seed":1,"took_ms":60000,"outcome":{"measured":[1.0]}}`,
+        `44f3502c {"seed":2,"took_ms":60000,"outcome":{"measured":[1.2]}}`,
+      ],
+      torn: `6bd011af {"seed":3,"took_ms":60000,"outcome":{"measured":[9.0]`,
+    )
+
+    Exec.register("cat", Script { steps: [:stdout("A 125 99\n")] })
+    for index, value in ["1.1", "1.5", "1.3"] {
+      Exec.register("cat", Script { steps: [:stdout("A 125 {value}\n")] }, ["o{index + 3}"])
+    }
+
+    result = run_command("run --plan plan --journal runs --jobs 3 --max-runs 5 cat o\{seed}")
+    expect result.exit_code == 0 and result.stderr.contains("wasn't saved whole")
+    expect result.stdout == """
+      Seat  Band   Mean    +/-  Tolerance  Runs needed  Interval
+      A     125   1.220  0.239          5            2  ok
+
+      Runs: 5 counted, 0 failed.
+      Most work: A 125.
+      Precise: every interval is within its tolerance at 95% confidence.
+
+      """
+  })
+}
+
+test "a value that was edited in the journal is refused by its line" {
+  with_simulator(() => {
+    write_file("plan", "min-runs 2\nA 125 5\n")
+    write_journal([
+      `bc6e749a {"command":["cat","o{seed}"],"first_seed":1,"measurements":["A 125"],"input_files":{}}`,
+      `55718508 {"seed":1,"took_ms":60000,"outcome":{"measured":[1.0]}}`,
+      `44f3502c {"seed":2,"took_ms":60000,"outcome":{"measured":[1.7]}}`,
+      `3f3ff4a7 {"seed":3,"took_ms":60000,"outcome":{"measured":[1.1]}}`,
+    ])
+
+    expect show() == refusal("runs: line 3 is damaged. Delete it, and its seed will be run again")
   })
 }
 

@@ -1,9 +1,9 @@
 // Runs that fail or run out of time, and a simulator that can't be started.
 import exec { Script }
-import server/scenarios
+import server/scenarios { write_file }
 import ./machine {
   ends_after, prints, run, script_seed, seeds_started, show, slow_seed, with_simulator,
-  with_timed_simulator,
+  with_timed_simulator, write_journal,
 }
 
 with scenarios
@@ -22,6 +22,42 @@ test "failed runs add nothing, are listed, use up the budget and aren't repeated
         seed 2: exit code 9
         seed 3: ran out of time
       """)
+  })
+}
+
+test "a report gives the bias and the forecast of a study with a timed-out run and a waiting one" {
+  with_simulator(() => {
+    write_file("plan", "min-runs 2\nA 125 0.02\n")
+    write_journal([
+      `bc6e749a {"command":["cat","o{seed}"],"first_seed":1,"measurements":["A 125"],"input_files":{}}`,
+      `55718508 {"seed":1,"took_ms":60000,"outcome":{"measured":[1.0]}}`,
+      `707fb6f0 {"seed":2,"took_ms":60000,"outcome":{"failed":"timed_out"}}`,
+      `2d8a5b49 {"seed":3,"took_ms":60000,"outcome":{"measured":[1.2]}}`,
+      `9358c9b8 {"seed":5,"took_ms":60000,"outcome":{"measured":[1.1]}}`,
+    ])
+
+    result = show()
+    expect result.exit_code == 1 and result.stdout == """
+      Seat  Band  Mean   +/-  Tolerance  Runs needed  Interval  Possible bias
+      A     125   1.10  1.27       0.02          195  too wide  0.0333 !
+
+      Failed runs:
+        seed 2: ran out of time
+
+      Warning: failed runs could bias the answer.
+        1 of 4 runs failed (25.0%), and the intervals only describe the others.
+        Possible bias is how far a mean would move if the failed runs had all given the most
+        extreme value seen so far. Their real values could be further out still.
+        It's beyond the tolerance for 1 measurement, marked with !.
+        A time limit drops the slowest runs, which may be those with the longest echoes.
+        To include them, run again with --retry timed-out and a longer --timeout.
+
+      Runs: 2 counted, 1 failed, 1 waiting for seed 4.
+      Most work: A 125.
+      Forecast: about 256 runs to go, or 4 h with 1 job.
+      Not precise: too wide at 95% confidence for 1 of 1 measurements.
+
+      """
   })
 }
 

@@ -98,6 +98,11 @@ pub fn saved_study(path: Path = "runs") -> Study {
   journal.read(path, plan.parse(read_file("plan") else panic("each test has a plan"))).study
 }
 
+// `torn` is the start of one more line, which has no line feed.
+pub fn write_journal(lines: [Str], torn: Str = "") {
+  write_file("runs", lines.map(line => "{line}\n").join("") + torn)
+}
+
 pub fn refusal(message: Str) -> CommandResult {
   CommandResult { exit_code: 2, stderr: "precise: {message}\n" }
 }

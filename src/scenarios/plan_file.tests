@@ -34,3 +34,20 @@ test "a bare carriage return ends a plan's line, and its comment" {
     expect show("--csv").stdout == result.stdout
   })
 }
+
+test "a study goes by its plan's confidence and first seed" {
+  with_simulator(() => {
+    write_file("plan", "min-runs 2\nconfidence 99%\nfirst-seed 5000\nA 125 1\n")
+    for index, value in ["1.0", "1.2", "1.1"] { prints(5000 + index, "A 125 {value}") }
+    result = run()
+    expect result.exit_code == 0 and result.stdout == """
+      Seat  Band   Mean    +/-  Tolerance  Runs needed  Interval
+      A     125   1.100  0.573          1            3  ok
+
+      Runs: 3 counted, 0 failed.
+      Most work: A 125.
+      Precise: every interval is within its tolerance at 99% confidence.
+
+      """
+  })
+}

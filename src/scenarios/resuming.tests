@@ -4,7 +4,7 @@ import tasks
 import server/scenarios { run_command, start_command, wait, write_file }
 import ./machine {
   add_hall_to_plan, plan_text, prints, refusal, run, run_line, saved_study, script_seed,
-  seeds_started, show, slow_seed, with_simulator,
+  seeds_started, show, slow_seed, with_simulator, write_journal,
 }
 
 with scenarios
@@ -17,10 +17,11 @@ test "a tighter tolerance carries on from the runs so far" {
   })
 }
 
-test "a study can't be resumed with another command" {
+test "a study can't be resumed with another command, even one that means the same" {
   with_simulator(() => {
     _ = run("--max-runs 1")
-    expect run_command("{run_line("")} --rays 9") == refusal(
+    command = each("sim --seed \{seed} --rays 9", "sim --seed 0\{seed}")
+    expect run_command("run --plan plan --journal runs {command}") == refusal(
       "runs: this study's command is sim --seed '\{seed}'. To begin a new study, name another journal"
     )
   })
@@ -28,16 +29,11 @@ test "a study can't be resumed with another command" {
 
 test "a journal from before there were input files resumes, if the plan names none" {
   with_simulator(() => {
-    write_file(
-      "runs",
-      [
-        `10c9ccb5 {"command":["sim","--seed","{seed}"],"first_seed":1,"measurements":["A1 125","A1 250"]}`,
-        `223221fe {"seed":1,"took_ms":1,"outcome":{"measured":[1,2.01]}}`,
-        `a7a636e6 {"seed":2,"took_ms":1,"outcome":{"measured":[0,2.02]}}`,
-      ]
-        .map(line => "{line}\n")
-        .join(""),
-    )
+    write_journal([
+      `10c9ccb5 {"command":["sim","--seed","{seed}"],"first_seed":1,"measurements":["A1 125","A1 250"]}`,
+      `223221fe {"seed":1,"took_ms":1,"outcome":{"measured":[1,2.01]}}`,
+      `a7a636e6 {"seed":2,"took_ms":1,"outcome":{"measured":[0,2.02]}}`,
+    ])
     add_hall_to_plan()
     expect run() == refusal(
       "runs: this study began with no input files. To begin a new study, name another journal"

@@ -26,6 +26,26 @@ test "a study stops as soon as it's precise" {
   })
 }
 
+test "a study whose runs all give the same value stops at its minimum, with a warning" {
+  with_simulator(() => {
+    write_file("plan", "min-runs 2\nA 125 5\n")
+    prints(1, "A 125 2")
+    prints(2, "A 125 2.0")
+    result = run()
+    expect result.exit_code == 0 and result.stdout == """
+      Seat  Band  Mean  +/-  Tolerance  Runs needed  Interval
+      A     125      2    0          5            2  ok
+
+      Warning: every run gave the same values. Check that the simulator uses its seed.
+
+      Runs: 2 counted, 0 failed.
+      Most work: A 125.
+      Precise: every interval is within its tolerance at 95% confidence.
+
+      """
+  })
+}
+
 test "with several jobs, quick runs can't end a study without a slow one" {
   with_simulator(() => {
     prints(2, "A1 125 100\nA1 250 2", after: 5m)
