@@ -3,6 +3,7 @@ import printf
 import unicode
 import ./bias
 import ./forecast
+import ./inputs { BadInput }
 import ./outcome { Failure }
 import ./spreadsheet
 import ./study { Study }
@@ -56,6 +57,22 @@ fn summary(study: Study, hardest: Row, format: Format) -> Text {
 
   if bias.same_value_warning(study) is some(warning) { text.add("{warning}\n\n") }
   text + conclusion(study, hardest)
+}
+
+// The report lists a seed that wasn't tried with its old reason, as if it had failed again.
+pub fn retry_notes(chosen: [Int], tried: Set<Int>) -> List<Text> {
+  untried = chosen.filter(seed => not tried.has(seed))
+  if untried.is_empty() { [] } else { ["Not retried: {wording.seeds(untried)}."] }
+}
+
+// For a report on a study whose input file isn't as it was.
+pub fn input_warning(bad: BadInput) -> Text {
+  match bad {
+    :changed(name) =>
+      "Warning: {name} has changed since this study began, so this table is for its old contents."
+    :unreadable(name, _) =>
+      "Warning: can't read {name}, so it may have changed since this study began."
+  }
 }
 
 // One line, for while the study is running.

@@ -27,6 +27,8 @@ pub data CannotRun { reason: LogLine }
 
 pub fn Setup.words(self) -> List<Text> { ["{@program}"] + @arguments }
 
+pub fn Setup.has_seed(self) -> Bool { @arguments.any(argument => argument.contains(seed_mark)) }
+
 fn Setup.command(self, seed: Int) -> Command {
   exec.any_program(@program, @arguments.map(argument => argument.replace(seed_mark, "{seed}")))
 }

@@ -1,0 +1,32 @@
+// Reads the plan from the file that the command line names.
+import cli
+import io
+import settings
+import ./command_line { Action }
+import ./plan { Plan }
+import ./trouble { Trouble }
+
+// Also returns the path of each of the plan's input files, by its name there.
+//
+// The program may read those files only because the plan is a config (see package.stet), which is
+// text that's read inside `settings.load`. To be sure that no other text can choose a file, that
+// doesn't let its closure capture anything. So the options can't be passed in, and are read again.
+pub fn load() -> (Plan, Map<Text, Path>) fails Trouble {
+  settings.load(() => {
+    unreadable = Trouble { message: "can't read the command line again" }
+    action = cli.given<Action>() catch _ { fail unreadable }
+    path = match action {
+      :run(options) => options.plan.path()
+      :report(options) => options.plan.path()
+    }
+
+    bytes = settings.read_file(path) catch e { fail trouble.with_file(e) }
+    text = bytes.utf8() else fail trouble.with_file(io.error(path, :not_utf8))
+    parsed = plan.parse(text) catch e { fail trouble.with_plan(e) }
+    paths = Map.of(parsed.input_files, name => {
+      (name, Path.read(name) else fail trouble.with_input(:unreadable(name, :invalid)))
+    })
+
+    (parsed, paths)
+  })
+}
