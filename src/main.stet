@@ -7,7 +7,8 @@ import tasks
 import unix { SignalKind }
 import ./command_line { Action, ReportOptions, RunOptions }
 import ./inputs { BadInput, Inputs }
-import ./journal { Unusable }
+import ./journal { Journal, Unusable }
+import ./plan { Plan }
 import ./plan_file
 import ./report
 import ./retry { NeverSaved }
@@ -63,26 +64,14 @@ fn run_study(options: RunOptions) -> u8 fails Trouble {
     // This comes first, so that a mistyped name doesn't begin a study that's tied to it.
     setup.check_exists()
     inputs = Inputs.read(input_paths)
-
-    // Nor is a study begun just to refuse a list of seeds.
-    if options.retry is some(which) and io.stat(options.journal.path()) is none {
-      _ = which.choose(Study(plan))
-    }
-
-    var journal = journal.open(options.journal.path(), plan, setup.words(), inputs.digests)
+    var journal = open_study(options, plan, inputs)
     retries = if options.retry is some(which) { which.choose(journal.study) } else { [] }
-    (_, received) = sockets.until_signal(stop_signals, time_to_stop, () => {
+    (_, signal) = sockets.until_signal(stop_signals, time_to_stop, () => {
       runner.run(edit journal, setup, inputs, options.budget(), retries)
     })
 
-    // A signal that comes now mustn't leave a table without what follows it.
     notes = report.retry_notes(retries, journal.added_seeds)
-    (exit_code, late) = sockets.until_signal(stop_signals, time_to_print, () => {
-      tasks.uncanceled(forever, () => print_report(journal.study, options.csv, notes))
-    })
-
-    if (received else late) is some(signal) { Signals.exit_with_signal(signal) }
-    exit_code
+    end_with_report(journal.study, options.csv, notes, signal)
   } catch e {
     fail match e {
       CannotRun(cannot) => trouble.with_simulator(options.program.text(), cannot)
@@ -92,6 +81,25 @@ fn run_study(options: RunOptions) -> u8 fails Trouble {
       io.Error(error) => trouble.with_file(error)
     }
   }
+}
+
+fn open_study(options: RunOptions, plan: Plan, inputs: Inputs) -> Journal {
+  path = options.journal.path()
+
+  // A study isn't begun just to refuse a list of seeds.
+  if options.retry is some(which) and io.stat(path) is none { which.check_list(Study(plan)) }
+  journal.open(path, plan, options.setup().words(), inputs.digests)
+}
+
+// Prints the report, and has the program end by `signal`, or else by any that comes meanwhile.
+fn end_with_report(study: Study, as_csv: Bool, notes: [Text], signal: SignalKind?) -> u8 {
+  // A signal that comes now mustn't leave a table without what follows it.
+  (exit_code, late_signal) = sockets.until_signal(stop_signals, time_to_print, () => {
+    tasks.uncanceled(forever, () => print_report(study, as_csv, notes))
+  })
+
+  if (signal else late_signal) is some(received) { Signals.exit_with_signal(received) }
+  exit_code
 }
 
 fn report_study(options: ReportOptions) -> u8 fails Trouble {

@@ -51,20 +51,27 @@ pub fn Which.choose(self, study: Study) -> List<Int> {
     every seed in result { not study.measured.has(seed) }
   }
 
-  // A list is refused just if one of its seeds has neither succeeded nor failed.
-  claim fails
-    == (self is :listed(seeds) and any seed in seeds {
-      not study.measured.has(seed) and not study.failures.has(seed)
-    })
+  claim fails == @lists_unsaved_seed(study)
 
-  if self is :listed(seeds) {
-    unknown = seeds.keys().filter(seed => seed < study.plan.first_seed or study.is_fresh(seed))
-    if not unknown.is_empty() { fail NeverSaved { seeds: unknown.sorted() } }
-  }
-
+  @check_list(study)
   study.failures.keys().sorted().filter(seed => match self {
     :every_failure => true
     :timed_out => study.failures[seed] is :timed_out
     :listed(seeds) => seeds.has(seed)
   })
+}
+
+// Refuses a list just if one of its seeds has neither succeeded nor failed.
+pub fn Which.check_list(self, study: Study) {
+  claim fails == @lists_unsaved_seed(study)
+
+  :listed(seeds) = self else return
+  unknown = seeds.keys().filter(seed => seed < study.plan.first_seed or study.is_fresh(seed))
+  if not unknown.is_empty() { fail NeverSaved { seeds: unknown.sorted() } }
+}
+
+spec fn Which.lists_unsaved_seed(self, study: Study) -> Bool {
+  self is :listed(seeds) and any seed in seeds {
+    not study.measured.has(seed) and not study.failures.has(seed)
+  }
 }
