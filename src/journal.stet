@@ -35,12 +35,7 @@ pub type Unusable =
   | another_study(line: Int)
 
 // A study that's open for more runs. No other process can add to it until this is dropped.
-pub type Journal {
-  pub readonly study: Study,
-  // The seeds of the runs that have been saved since it was opened.
-  pub readonly added_seeds: Set<Int> = Set(),
-  log: io.Appender,
-}
+pub type Journal { pub readonly study: Study, log: io.Appender }
 
 // Resumes the study at `path`, or begins one if there's no such file. `digests` has what each of
 // the plan's input files holds now.
@@ -112,15 +107,9 @@ pub fn Journal.record(edit self, run: Run) {
   claim if succeeds { @study.failures.has(run.seed) == (run.outcome is :failed(_)) }
   claim if succeeds { Study.record returned _ }
 
-  // A seed is listed as added just if a run of it was saved.
-  claim every seed: Int {
-    @added_seeds.has(seed) == ((old @added_seeds).has(seed) or (succeeds and seed == run.seed))
-  }
-
   @log.add(line_of(run))
   @log.sync()
   @study.record(run)
-  @added_seeds.add(run.seed)
 }
 
 fn names_in(plan: Plan) -> List<Text> { plan.targets.map(target => target.name()) }

@@ -66,12 +66,11 @@ fn run_study(options: RunOptions) -> u8 fails Trouble {
     inputs = Inputs.read(input_paths)
     var journal = open_study(options, plan, inputs)
     retries = if options.retry is some(which) { which.choose(journal.study) } else { [] }
-    (_, signal) = sockets.until_signal(stop_signals, time_to_stop, () => {
+    (untried, signal) = sockets.until_signal(stop_signals, time_to_stop, () => {
       runner.run(edit journal, setup, inputs, options.budget(), retries)
     })
 
-    notes = report.retry_notes(retries, journal.added_seeds)
-    end_with_report(journal.study, options.csv, notes, signal)
+    end_with_report(journal.study, options.csv, report.retry_notes(untried), signal)
   } catch e {
     fail match e {
       CannotRun(cannot) => trouble.with_simulator(options.program.text(), cannot)

@@ -60,8 +60,7 @@ fn summary(study: Study, hardest: Row, format: Format) -> Text {
 }
 
 // The report lists a seed that wasn't tried with its old reason, as if it had failed again.
-pub fn retry_notes(chosen: [Int], tried: Set<Int>) -> List<Text> {
-  untried = chosen.filter(seed => not tried.has(seed))
+pub fn retry_notes(untried: [Int]) -> List<Text> {
   if untried.is_empty() { [] } else { ["Not retried: {wording.seeds(untried)}."] }
 }
 

@@ -8,6 +8,7 @@ import ./inputs { Inputs }
 import ./journal { Journal }
 import ./outcome { Run }
 import ./report
+import ./schedule { Schedule }
 import ./simulator { Setup, Simulator }
 import ./study { Study }
 
@@ -17,115 +18,131 @@ pub type Positive = Int where it >= 1
 // `max_time` starts again at each restart.
 pub data Budget { jobs: Positive, max_runs: Positive, max_time: Duration }
 
-// `retries` are failed seeds, which are started in that order.
+// `retries` are failed seeds, which are started in that order. Returns those of which no try was
+// saved, lowest first.
 // Also returns when the task is canceled. The runs that are then unsaved leave no trace.
-pub fn run(edit journal: Journal, setup: Setup, inputs: Inputs, budget: Budget, retries: [Int]) {
-  claim before Backlog.add(_, _) { last Inputs.check returned true }
-
-  var simulator = Simulator(setup), backlog = Backlog(), progress = Progress { jobs: budget.jobs }
-  if journal.study.finished_count() > 0 { progress.show(journal.study) }
-  repeat(
-    edit journal,
-    edit simulator,
-    edit backlog,
-    edit progress,
-    inputs,
-    budget,
-    retries,
-  ) catch e {
-    simulator.stop()
-
-    // Unless the trouble is with the journal, the runs that had ended can still be saved.
-    if e is not io.Error(_) { save_all(edit journal, edit progress, edit backlog) }
-    fail e
-  }
-
-  simulator.stop()
-  save_all(edit journal, edit progress, edit backlog)
-
-  // An edit is reported even if no run has ended since.
-  _ = inputs.check(() => {})
-}
-
-// Time limits are only enforced in `simulator.wait`. So each turn saves or starts at most one run
-// before it gets there, and waits no more than a moment for anything else.
-fn repeat(
+pub fn run(
   edit journal: Journal,
-  edit simulator: Simulator,
-  edit backlog: Backlog,
-  edit progress: Progress,
+  setup: Setup,
   inputs: Inputs,
   budget: Budget,
   retries: [Int],
-) {
-  deadline = Clock.monotonic() + budget.max_time
-  first_seed = Int(journal.study.plan.first_seed)
-  var next_seed = journal.study.first_unfinished
-  var unstarted_retries = Deque.of(copy retries), unsaved_retries = Set.of(retries)
-  while tasks.yield_now() and Clock.monotonic() < deadline {
-    // An unsaved run may widen an interval again, so a precise study waits for those, and for
-    // every retry.
-    is_precise = journal.study.is_precise()
-    if is_precise and backlog.count() == 0 and unsaved_retries.is_empty() { break }
+) -> List<Int> {
+  claim before Backlog.add(_, _) { last Inputs.check returned true }
 
-    while not journal.study.is_fresh(next_seed) { next_seed += 1 }
+  var progress = Progress { jobs: budget.jobs }
+  if journal.study.finished_count() > 0 { progress.show(journal.study) }
+  var runner = Runner {
+    schedule: Schedule(journal.study, retries, budget.max_runs),
+    simulator: Simulator(setup),
+    backlog: Backlog(),
+    progress,
+    inputs,
+    jobs: budget.jobs,
+    deadline: Clock.monotonic() + budget.max_time,
+  }
 
-    // A run keeps its job until it's saved, so that one job never starts a run that isn't needed.
-    busy_jobs = simulator.running_count() + backlog.count()
+  runner.repeat(edit journal) catch e {
+    runner.simulator.stop()
+
+    // Unless the trouble is with the journal, the runs that had ended can still be saved.
+    if e is not io.Error(_) { runner.save_all(edit journal) }
+    fail e
+  }
+
+  runner.simulator.stop()
+  runner.save_all(edit journal)
+
+  // An edit is reported even if no run has ended since.
+  _ = inputs.check(() => {})
+  runner.schedule.owed_retries.keys().sorted()
+}
+
+// A seed goes from the schedule to the simulator, and its run waits in the backlog to be saved.
+type Runner {
+  schedule: Schedule,
+  simulator: Simulator,
+  backlog: Backlog,
+  progress: Progress,
+  inputs: read Inputs,
+  jobs: Positive,
+  deadline: MonotonicTime,
+}
+
+type Step = save | start(seed: Int) | idle(Duration) | stop
+
+// Time limits are only enforced in `simulator.wait`. So each turn saves or starts at most one run
+// before it gets there, and waits no more than a moment for anything else.
+fn Runner.repeat(edit self, edit journal: Journal) {
+  while tasks.yield_now() and Clock.monotonic() < @deadline {
     var idle_time = 0s
-    if backlog.next_due() is some(due) and due <= Clock.monotonic() {
-      run = backlog.next() else break
-      save(edit journal, edit progress, run)
-      _ = unsaved_retries.swap_remove(run.seed)
-    } else if busy_jobs < budget.jobs and unstarted_retries.pop_front() is some(seed) {
-      simulator.start(seed, journal.study.plan.targets)
-    } else if not is_precise
-        and busy_jobs < budget.jobs
-        and next_seed - first_seed < budget.max_runs {
-      simulator.start(next_seed, journal.study.plan.targets)
-      next_seed += 1
-    } else if busy_jobs > 0 {
-      idle_time = min(deadline, backlog.next_due() else deadline) - Clock.monotonic()
-    } else {
-      break
+    match @next_step(journal.study) {
+      :save => {
+        run = @backlog.next() else break
+        @save(edit journal, run)
+      }
+      :start(seed) => @simulator.start(seed, journal.study.plan.targets)
+      :idle(time) => idle_time = time
+      :stop => break
     }
 
-    tasks.limit_waits(idle_time, () => simulator.wait())
-    take_in_runs(edit simulator, edit backlog, inputs, deadline)
+    tasks.limit_waits(idle_time, () => @simulator.wait())
+    @take_in_runs()
   }
+}
+
+fn Runner.next_step(edit self, study: Study) -> Step {
+  // An unsaved run may widen an interval again, so a precise study waits for those, and for every
+  // retry.
+  is_precise = study.is_precise()
+  if is_precise and @backlog.count() == 0 and @schedule.owed_retries.is_empty() { return :stop }
+  if @backlog.next_due() is some(due) and due <= Clock.monotonic() { return :save }
+
+  // A run keeps its job until it's saved, so that one job never starts a run that isn't needed.
+  busy_jobs = @simulator.running_count() + @backlog.count()
+  if busy_jobs < @jobs and @schedule.next_seed(study, wants_fresh: not is_precise) is some(seed) {
+    return :start(seed)
+  }
+
+  if busy_jobs == 0 { return :stop }
+  :idle(min(@deadline, @backlog.next_due() else @deadline) - Clock.monotonic())
 }
 
 // Adds the runs that have ended to the backlog, if the input files are as they were. Those are read
 // at once, since an edit could be undone by the time that a run is due.
-fn take_in_runs(
-  edit simulator: Simulator,
-  edit backlog: Backlog,
-  inputs: Inputs,
-  deadline: MonotonicTime,
-) {
-  var ended = simulator.finished()
+fn Runner.take_in_runs(edit self) {
+  var ended = @simulator.finished()
   while not ended.is_empty() {
     // A run that ends during the reading needs one of its own.
     var later = List<Run>()
-    is_unchanged = inputs.check(() => {
-      if Clock.monotonic() >= deadline { return }
-      tasks.limit_waits(0s, () => simulator.wait())
-      later.extend(simulator.finished())
+    is_unchanged = @inputs.check(() => {
+      if Clock.monotonic() >= @deadline { return }
+      tasks.limit_waits(0s, () => @simulator.wait())
+      later.extend(@simulator.finished())
     })
 
     if not is_unchanged { return }
-    for run in ended { backlog.add(run) }
+    for run in ended { @backlog.add(run) }
     ended = later
   }
 }
 
-fn save_all(edit journal: Journal, edit progress: Progress, edit backlog: Backlog) {
-  while backlog.next() is some(run) { save(edit journal, edit progress, run) }
+fn Runner.save_all(edit self, edit journal: Journal) {
+  while @backlog.next() is some(run) { @save(edit journal, run) }
 }
 
-fn save(edit journal: Journal, edit progress: Progress, run: Run) {
+fn Runner.save(edit self, edit journal: Journal, run: Run) {
+  // A retry stops being owed just when a run of it has been saved.
+  claim succeeds == (Journal.record returned _)
+  claim before Journal.record(_, recorded) { identical(recorded, run) }
+  claim every seed: Int {
+    @schedule.owed_retries.has(seed)
+      == ((old @schedule.owed_retries).has(seed) and not (succeeds and seed == run.seed))
+  }
+
   tasks.uncanceled(forever, () => journal.record(run))
-  progress.note(run, journal.study)
+  @schedule.note_saved(run.seed)
+  @progress.note(run, journal.study)
 }
 
 // Keeps the user informed on standard error, which leaves standard output to the final report.

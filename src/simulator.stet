@@ -120,7 +120,10 @@ pub fn Simulator.finished(edit self) -> List<Run> {
 }
 
 // Stops the runs in progress, which leaves their seeds unused.
-pub fn Simulator.stop(take self) { @processes.stop_all() }
+pub fn Simulator.stop(edit self) {
+  @processes.stop_all()
+  @running.clear()
+}
 
 // Returns none if it was this program that cut the run short.
 fn judge(take run: Running, ending: exec.RunResult) -> Outcome? {
