@@ -5,6 +5,7 @@
 // the warning.
 import printf
 import ./estimate { Estimate }
+import ./format { Format }
 import ./study { Study }
 
 pub const headline = "Warning: failed runs could bias the answer."
@@ -26,14 +27,14 @@ pub fn exceeds_tolerance(study: Study, index: Size) -> Bool {
   possible_shift(study, index) is some(shift) and shift > allowed
 }
 
-// For a study that has failed runs. `has_marks` says whether its table marks the means at risk.
-pub fn warning(study: Study, has_marks: Bool) -> Text {
+// For a study that has failed runs.
+pub fn warning(study: Study, format: Format) -> Text {
   claim result.starts_with(headline)
 
-  "{headline}\n{details(study, has_marks)}"
+  "{headline}\n{details(study, format)}"
 }
 
-fn details(study: Study, has_marks: Bool) -> Text {
+fn details(study: Study, format: Format) -> Text {
   percent = (F64(study.failures.size) / F64(study.finished_count()) * 100.0).to_fixed(1)
   var text = "  {study.failures.size} of {study.finished_count()} runs failed ({percent}%)"
   text.add(", and the intervals only describe the others.\n")
@@ -51,12 +52,16 @@ fn details(study: Study, has_marks: Bool) -> Text {
 
   if exposed > 0 {
     text.add("  It's beyond the tolerance for {exposed.with_noun("measurement", "measurements")}")
-    text.add(if has_marks { ", marked with !.\n" } else { ".\n" })
+    text.add(if format is :ordinary { ", marked with !.\n" } else { ".\n" })
   }
 
   if study.failures.any((_, failure) => failure is :timed_out) {
     text.add("  A time limit drops the slowest runs, which may be those with the longest echoes.\n")
     text.add("  To include them, run again with --retry timed-out and a longer --timeout.\n")
+  }
+
+  if format is :csv and study.counted.size >= 2 {
+    text.add("  To see each measurement's possible bias, use report without --csv.\n")
   }
 
   text

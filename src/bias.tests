@@ -61,14 +61,14 @@ test "runs that don't count yet don't hide a possible bias" {
 
 test "the warning counts the means at risk, and explains timeouts" {
   outcomes = [values([0.0, 0.0]), values([4.0, 4.0]), :failed(:timed_out), :failed(:killed(9))]
-  text = warning(study_with("A1 125 0.9\nA1 250 1", outcomes), has_marks: true)
+  text = warning(study_with("A1 125 0.9\nA1 250 1", outcomes), :ordinary)
   expect text.contains("2 of 4 runs failed (50.0%)") and text.contains("for 1 measurement,")
   expect text.contains("longer --timeout")
 }
 
 test "a study in which every run failed has no shift to show" {
   study = study_with("A1 125 1", [:failed(:killed(9))])
-  expect possible_shift(study, 0) is none and warning(study, has_marks: true).contains("(100.0%)")
+  expect possible_shift(study, 0) is none and warning(study, :ordinary).contains("(100.0%)")
 }
 
 test "one measurement that varies shows that the seed is used" {

@@ -1,5 +1,6 @@
 // The commands and their options. The comments on these types are the text of --help.
 import cli
+import ./format { Format }
 import ./retry { Which }
 import ./runner { Budget, Positive }
 import ./simulator { Setup }
@@ -44,4 +45,12 @@ pub fn RunOptions.setup(self) -> Setup {
 
 pub fn RunOptions.budget(self) -> Budget {
   Budget { jobs: @jobs, max_runs: @max_runs, max_time: @max_time else forever }
+}
+
+pub fn RunOptions.format(self) -> Format {
+  if @csv { :csv } else { :ordinary }
+}
+
+pub fn ReportOptions.format(self) -> Format {
+  if @csv { :csv } else { :ordinary }
 }

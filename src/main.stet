@@ -6,6 +6,7 @@ import system
 import tasks
 import unix { SignalKind }
 import ./command_line { Action, ReportOptions, RunOptions }
+import ./format { Format }
 import ./inputs { BadInput, Inputs }
 import ./journal { Journal, Unusable }
 import ./plan { Plan }
@@ -70,7 +71,7 @@ fn run_study(options: RunOptions) -> u8 fails Trouble {
       runner.run(edit journal, setup, inputs, options.budget(), retries)
     })
 
-    end_with_report(journal.study, options.csv, report.retry_notes(untried), signal)
+    end_with_report(journal.study, options.format(), report.retry_notes(untried), signal)
   } catch e {
     fail match e {
       CannotRun(cannot) => trouble.with_simulator(options.program.text(), cannot)
@@ -91,10 +92,10 @@ fn open_study(options: RunOptions, plan: Plan, inputs: Inputs) -> Journal {
 }
 
 // Prints the report, and has the program end by `signal`, or else by any that comes meanwhile.
-fn end_with_report(study: Study, as_csv: Bool, notes: [Text], signal: SignalKind?) -> u8 {
+fn end_with_report(study: Study, format: Format, notes: [Text], signal: SignalKind?) -> u8 {
   // A signal that comes now mustn't leave a table without what follows it.
   (exit_code, late_signal) = sockets.until_signal(stop_signals, time_to_print, () => {
-    tasks.uncanceled(forever, () => print_report(study, as_csv, notes))
+    tasks.uncanceled(forever, () => print_report(study, format, notes))
   })
 
   if (signal else late_signal) is some(received) { Signals.exit_with_signal(received) }
@@ -113,7 +114,7 @@ fn report_study(options: ReportOptions) -> u8 fails Trouble {
   {
     saved = journal.read(options.journal.path(), plan)
     warnings = inputs.differences(input_paths, saved.digests).map(report.input_warning)
-    print_report(saved.study, options.csv, warnings)
+    print_report(saved.study, options.format(), warnings)
   } catch e {
     fail match e {
       Unusable(why) => trouble.with_journal(options.journal.text(), why)
@@ -123,24 +124,24 @@ fn report_study(options: ReportOptions) -> u8 fails Trouble {
 }
 
 // `notes` are lines for standard error, which come last.
-fn print_report(study: Study, as_csv: Bool, notes: [Text]) -> u8 {
+fn print_report(study: Study, format: Format, notes: [Text]) -> u8 {
   claim if succeeds { (result == 0) == study.is_precise() }
   claim if succeeds {
-    io.printed() == if as_csv { report.as_csv(study) } else { report.full(study) }
+    io.printed() == if format is :csv { report.as_csv(study) } else { report.full(study) }
   }
 
-  claim if succeeds and as_csv { io.print_error(report.beside_csv(study)) called }
+  claim if succeeds and format is :csv { io.print_error(report.beside_csv(study)) called }
 
   // The notes are printed even if the table can't be.
   claim print_notes(notes) called
 
-  io.write_stdout(if as_csv { report.as_csv(study) } else { report.full(study) }) catch e {
+  io.write_stdout(if format is :csv { report.as_csv(study) } else { report.full(study) }) catch e {
     // Part of the table may have been seen, as with `| head`.
     print_notes(notes)
     fail e
   }
 
-  if as_csv { io.print_error(report.beside_csv(study)) }
+  if format is :csv { io.print_error(report.beside_csv(study)) }
   print_notes(notes)
   if study.is_precise() { Exit.precise.code } else { Exit.not_precise.code }
 }

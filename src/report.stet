@@ -3,17 +3,12 @@ import printf
 import unicode
 import ./bias
 import ./forecast
+import ./format { Format }
 import ./inputs { BadInput }
 import ./outcome { Failure }
 import ./spreadsheet
 import ./study { Study }
 import ./wording
-
-// The forms of the table, and what each puts in a cell that has no number yet.
-table Format | no_number: Str {
-  ordinary   | "-"
-  csv        | ""
-}
 
 // The verdict comes last, where it's still on the screen after a long table.
 pub fn full(study: Study) -> Text {
@@ -47,12 +42,7 @@ fn summary(study: Study, hardest: Row, format: Format) -> Text {
 
   var text = ""
   if not study.failures.is_empty() {
-    text.add("{failed_runs(study)}\n{bias.warning(study, has_marks: format is :ordinary)}")
-    if format is :csv and study.counted.size >= 2 {
-      text.add("  To see each measurement's possible bias, use report without --csv.\n")
-    }
-
-    text.add("\n")
+    text.add("{failed_runs(study)}\n{bias.warning(study, format)}\n")
   }
 
   if bias.same_value_warning(study) is some(warning) { text.add("{warning}\n\n") }
