@@ -13,7 +13,7 @@ pub const headline = "Warning: failed runs could bias the answer."
 // How far a mean would move if every failed run had given the most extreme value that was seen.
 // It's none if no run failed, or if too few have counted to show how the values vary.
 pub fn possible_shift(study: Study, index: Size) -> F64? {
-  if study.failures.is_empty() or study.counted.size < 2 { return none }
+  if study.failures.is_empty() or not study.has_intervals() { return none }
 
   // The runs after an unfinished seed are in no mean yet, whether or not they failed.
   settled = study.first_unfinished - Int(study.plan.first_seed)
@@ -38,7 +38,7 @@ fn details(study: Study, format: Format) -> Text {
   percent = (F64(study.failures.size) / F64(study.finished_count()) * 100.0).to_fixed(1)
   var text = "  {study.failures.size} of {study.finished_count()} runs failed ({percent}%)"
   text.add(", and the intervals only describe the others.\n")
-  if study.counted.size >= 2 {
+  if study.has_intervals() {
     text.add(
       "  Possible bias is how far a mean would move if the failed runs had all given the most\n"
     )
@@ -60,7 +60,7 @@ fn details(study: Study, format: Format) -> Text {
     text.add("  To include them, run again with --retry timed-out and a longer --timeout.\n")
   }
 
-  if format is :csv and study.counted.size >= 2 {
+  if format is :csv and study.has_intervals() {
     text.add("  To see each measurement's possible bias, use report without --csv.\n")
   }
 
@@ -69,8 +69,8 @@ fn details(study: Study, format: Format) -> Text {
 
 // A measurement that hasn't varied has a margin of 0, though a rare value may be still to come.
 pub fn same_value_warning(study: Study) -> Text? {
-  if study.counted.size < 2 { return none }
-  if ignores_seed(study) {
+  if not study.has_intervals() { return none }
+  if study.estimates.all(is_constant) {
     return "Warning: every run gave the same values. Check that the simulator uses its seed."
   }
 
@@ -80,10 +80,6 @@ pub fn same_value_warning(study: Study) -> Text? {
     0 => "Warning: {name} gave the same value in every run, so its interval may be too narrow."
     others => "Warning: {name} and {others} more gave the same value in every run, so their intervals may be too narrow."
   }
-}
-
-fn ignores_seed(study: Study) -> Bool {
-  study.counted.size >= 2 and study.estimates.all(is_constant)
 }
 
 fn is_constant(estimate: Estimate) -> Bool { estimate.lowest == estimate.highest }

@@ -72,9 +72,7 @@ test "a study in which every run failed has no shift to show" {
 }
 
 test "one measurement that varies shows that the seed is used" {
-  expect not ignores_seed(study_with("A1 125 1\nA1 250 1", [
-    values([2.0, 1.0]),
-    values([2.0, 3.0]),
-  ]))
-  expect not ignores_seed(study_with("A1 125 1", [values([2.0])]))
+  study = study_with("A1 125 1\nA1 250 1", [values([2.0, 1.0]), values([2.0, 3.0])])
+  expect same_value_warning(study) is some(text) and not text.contains("seed")
+  expect same_value_warning(study_with("A1 125 1", [values([2.0])])) is none
 }

@@ -65,9 +65,12 @@ pub fn Estimate.add(edit self, value: Value) {
   @scatter = @scatter.hypot(distance * (earlier / F64(@count)).sqrt())
 }
 
-// How far the interval reaches on each side of the mean. It takes two runs to have one.
+// One run can't show how the values vary.
+pub const runs_for_interval = 2
+
+// How far the interval reaches on each side of the mean.
 pub fn Estimate.margin(self, confidence: Confidence) -> F64? {
-  if @count < 2 { return none }
+  if @count < runs_for_interval { return none }
   @margin_after(@count, confidence)
 }
 
@@ -87,7 +90,7 @@ pub const furthest_forecast = 1_000_000_000_000
 // The fewest runs in all that would meet the tolerance, going by the values so far. It's none if
 // they are too few to tell, or if the tolerance is out of reach.
 pub fn Estimate.runs_needed(self, tolerance: Tolerance, confidence: Confidence) -> Int? {
-  if @count < 2 { return none }
+  if @count < runs_for_interval { return none }
   allowed = tolerance.allowed(@mean)
   if @margin_after(furthest_forecast, confidence) > allowed { return none }
 

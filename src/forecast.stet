@@ -12,7 +12,7 @@ pub fn of(study: Study) -> Forecast {
   claim (result is :done) == study.is_precise()
 
   if study.is_precise() { return :done }
-  if study.counted.size < 2 { return :too_early }
+  if not study.has_intervals() { return :too_early }
 
   var needed: Int = study.plan.min_runs
   for index, estimate in study.estimates {

@@ -7,8 +7,7 @@
 import ./estimate { Amount, Tolerance }
 import ./student { Confidence, Percent }
 
-// It takes two runs to have an interval at all.
-pub type MinRuns = Int where it >= 2
+pub type MinRuns = Int where it >= estimate.runs_for_interval
 
 pub data Target { seat: Text, band: Text, tolerance: Tolerance }
 

@@ -215,7 +215,7 @@ fn conclusion(study: Study, hardest: Row) -> Text {
     text.add("Recovered: {wording.seeds(study.recovered.sorted())}.\n")
   }
 
-  if study.counted.size >= 2 {
+  if study.has_intervals() {
     name = printf.replace_control_chars(study.plan.targets[hardest.index].name())
     text.add("Most work: {name}.\n")
   }

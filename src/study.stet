@@ -5,7 +5,7 @@
 // while slow runs were still going would be made up of quick ones.
 //
 // A seed that failed may be tried again. Its latest try then takes the place of the earlier one.
-import ./estimate { Estimate, Value }
+import ./estimate { Estimate, Value, runs_for_interval }
 import ./outcome { Failure, Run }
 import ./plan { Plan }
 
@@ -84,6 +84,8 @@ pub fn Study.new(take plan: Plan) -> Study {
 }
 
 pub fn Study.finished_count(self) -> Int { @counted.size + @failures.size + @waiting.size }
+
+pub fn Study.has_intervals(self) -> Bool { @counted.size >= runs_for_interval }
 
 pub fn Study.seconds_spent(self) -> F64 { @took_ms.values().sum(ms => F64(ms) / 1000.0) }
 
