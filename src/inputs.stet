@@ -5,13 +5,19 @@ import sha256 { Sha256 }
 import system
 import tasks
 
-// Each file goes by its path as the plan spells it.
-pub type Inputs { paths: Map<Text, Path>, pub readonly digests: Map<Text, Text> }
+// The SHA-256 of what a file holds, in hex.
+pub type Digest = Text
+
+// Each file goes by its name, which is its path as the plan spells it.
+pub type Digests = Map<Text, Digest>
+pub type Paths = Map<Text, Path>
+
+pub type Inputs { paths: Paths, pub readonly digests: Digests }
 
 pub type BadInput = changed(name: Text) | unreadable(name: Text, reason: system.FsError)
 
-pub fn Inputs.read(take paths: Map<Text, Path>) -> Inputs {
-  var digests = Map<Text, Text>()
+pub fn Inputs.read(take paths: Paths) -> Inputs {
+  var digests: Digests = Map()
   for name, path in paths {
     digests[name] = digest_of(name, path, () => {})
   }
@@ -19,28 +25,41 @@ pub fn Inputs.read(take paths: Map<Text, Path>) -> Inputs {
   Inputs { paths, digests }
 }
 
-// Reads the files again, and fails unless they hold what they did. Returns false if the task was
-// canceled before that was known. Reading may take long, so `meanwhile` is called as it goes.
-pub fn Inputs.check<E>(self, meanwhile: fn() fails E) -> Bool {
-  claim if succeeds and result {
+// If the task was canceled, it isn't known whether the files have changed.
+pub type Checked = unchanged | canceled
+
+// Reads the files again, and fails at the first that doesn't hold what it did. Reading may take
+// long, so `meanwhile` is called as it goes.
+pub fn Inputs.check<E>(self, meanwhile: fn() fails E) -> Checked {
+  claim if succeeds and result is :unchanged {
     every name, _ in @paths {
       any digest_of(read, _) returned digest { read == name and digest == @digests[name] }
     }
   }
 
-  for name, path in @paths {
-    digest = digest_of(name, path, meanwhile) catch e {
-      if tasks.is_canceled() { return false } else { fail e }
-    }
-
-    if digest != @digests[name] { fail BadInput.changed(name) }
+  {
+    compare(
+      @paths.keys(),
+      @digests,
+      name => digest_of(name, @paths[name], meanwhile),
+      bad => fail bad,
+    )
+  } catch e {
+    // A cancel makes the reading fail, which says nothing about the file.
+    if tasks.is_canceled() and e is not BadInput.changed(_) { return :canceled }
+    fail e
   }
 
-  true
+  :unchanged
+}
+
+// Fails at the first file that had another digest `then` than it has `now`. It reads nothing.
+pub fn check_same(then: Digests, now: Digests) {
+  compare(then.keys(), then, name => now[name], bad => fail bad)
 }
 
 // The files that can't be read, or no longer have these digests, in the order of `paths`.
-pub fn differences(paths: Map<Text, Path>, digests: Map<Text, Text>) -> List<BadInput> {
+pub fn differences(paths: Paths, digests: Digests) -> List<BadInput> {
   // A file is left out only if it was read, and has its old digest.
   claim every name, _ in paths {
     result.any(bad => bad is :changed(named) | :unreadable(named, _) and named == name)
@@ -48,19 +67,33 @@ pub fn differences(paths: Map<Text, Path>, digests: Map<Text, Text>) -> List<Bad
   }
 
   var found = List<BadInput>()
-  for name, path in paths {
-    digest = digest_of(name, path, () => {}) catch bad {
-      found.push(bad)
-      continue
-    }
-
-    if digest != digests[name] { found.push(:changed(name)) }
-  }
-
+  compare(
+    paths.keys(),
+    digests,
+    name => digest_of(name, paths[name], () => {}),
+    bad => found.push(bad),
+  )
   found
 }
 
-fn digest_of<E>(name: Str, path: Path, meanwhile: fn() fails E) -> Text {
+// Calls `on_bad` for each named file, in order, that can't be read or has another digest now.
+fn compare<E>(
+  names: [Text],
+  expected: Digests,
+  digest_now: fn(Str) -> Digest fails BadInput | E,
+  on_bad: fn(BadInput) fails E,
+) {
+  for name in names {
+    digest = digest_now(name) catch BadInput(bad) {
+      on_bad(bad)
+      continue
+    }
+
+    if digest != expected[name] { on_bad(:changed(name)) }
+  }
+}
+
+fn digest_of<E>(name: Str, path: Path, meanwhile: fn() fails E) -> Digest {
   var hash = Sha256()
   {
     file = io.open(path)

@@ -7,7 +7,7 @@ import crc
 import file_details
 import io
 import json { Json }
-import ./inputs { BadInput }
+import ./inputs { Digests }
 import ./outcome { Run }
 import ./plan { Plan }
 import ./study { Study }
@@ -17,8 +17,8 @@ data Header {
   command: List<Text>,
   first_seed: u32,
   measurements: List<Text>,
-  // The SHA-256 of each input file, by its path.
-  input_files: Map<Text, Text> = Map(),
+  // A journal from before there were input files doesn't have this.
+  input_files: Digests = Map(),
 }
 
 Header is Json { is_saved = true }
@@ -39,7 +39,7 @@ pub type Journal { pub readonly study: Study, log: io.Appender }
 
 // Resumes the study at `path`, or begins one if there's no such file. `digests` has what each of
 // the plan's input files holds now.
-pub fn open(path: Path, plan: Plan, command: [Text], digests: Map<Text, Text> = Map()) -> Journal {
+pub fn open(path: Path, plan: Plan, command: [Text], digests: Digests) -> Journal {
   require digests.keys() == plan.input_files
 
   // A link may lead to a file that isn't there yet.
@@ -58,13 +58,11 @@ pub fn open(path: Path, plan: Plan, command: [Text], digests: Map<Text, Text> = 
   resume(path, plan, command, digests) catch io.Error { reason: :busy, .. } { fail Unusable.in_use }
 }
 
-fn resume(path: Path, plan: Plan, command: [Text], digests: Map<Text, Text>) -> Journal {
+fn resume(path: Path, plan: Plan, command: [Text], digests: Digests) -> Journal {
   found = io.open_appender(path, wait: 0s)
   Contents { header, study, end } = replay(found.file, plan)
   if header.command != command { fail Unusable.other_command(header.command) }
-  for name, digest in header.input_files {
-    if digests.get(name) != digest { fail BadInput.changed(name) }
-  }
+  inputs.check_same(header.input_files, digests)
 
   if end < found.size {
     Log.line("the journal's last run wasn't saved whole, so it will be run again")
@@ -83,7 +81,7 @@ fn resume(path: Path, plan: Plan, command: [Text], digests: Map<Text, Text>) -> 
 }
 
 // `digests` has what each of the plan's input files held when the study began.
-pub data Snapshot { study: Study, digests: Map<Text, Text> }
+pub data Snapshot { study: Study, digests: Digests }
 
 // Reads the study as it stands, even while another process is adding to it.
 pub fn read(path: Path, plan: Plan) -> Snapshot {

@@ -10,15 +10,20 @@ const command: List<Text> = ["sim", "--seed"]
 
 fn good_run(seed: Int) -> Run { measured(seed, [0.1, F64(seed) / 3.0]) }
 
+// The study has no input files.
+fn open_sample(path: Path = "j", planned: Plan = two_bands, words: [Text] = command) -> Journal {
+  open(path, planned, words, Map())
+}
+
 fn save_runs(seeds: [Int]) {
-  var journal = open("j", two_bands, command)
+  var journal = open_sample()
   for seed in seeds { journal.record(good_run(seed)) }
 }
 
 fn saved_lines() -> List<Text> { io.read_text("j").lines().map(line => "{line}\n") }
 
 test "a study comes back exactly as it was" {
-  var journal = open("j", two_bands, command)
+  var journal = open_sample()
   for seed in [4, 1] { journal.record(good_run(seed)) }
   journal.record(Run { seed: 2, took_ms: 7, outcome: :failed(:missing("A1 250", 1)) })
   (restored, live) = (read("j", two_bands).study, journal.study)
@@ -37,21 +42,23 @@ test "the plan may be rearranged, and its precision changed" {
 
 test "the runs of different studies are never mixed" {
   save_runs([1])
-  expect open("j", two_bands, ["sim"]) fails Unusable.other_command(_)
-  expect open("j", plan.parse("A1 125 1\nA1 500 1"), command) fails Unusable.other_measurements
-  expect open("j", Plan { ..two_bands, first_seed: 2 }, command) fails Unusable.other_first_seed(1)
+  expect open_sample(words: ["sim"]) fails Unusable.other_command(_)
+  expect open_sample(planned: plan.parse("A1 125 1\nA1 500 1")) fails Unusable.other_measurements
+  expect open_sample(planned: Plan { ..two_bands, first_seed: 2 }) fails Unusable.other_first_seed(
+    1
+  )
 }
 
 test "only one process adds to a journal" {
-  first = open("j", two_bands, command)
-  expect open("j", two_bands, command) fails Unusable.in_use
+  first = open_sample()
+  expect open_sample() fails Unusable.in_use
   expect first.study.counted.is_empty()
 }
 
 test "some other file is left alone" {
   text = each("", "my thesis\n", line_for("[1]"))
   io.save("j", text)
-  expect open("j", two_bands, command) fails Unusable.not_a_journal
+  expect open_sample() fails Unusable.not_a_journal
   expect io.read_text("j") == text
 }
 
@@ -77,7 +84,7 @@ test "damage before the last line is refused, until that line is deleted" {
   var lines = saved_lines()
   lines[2] = lines[2].replace("0.1", "0.7")
   io.save("j", lines.join(""))
-  expect open("j", two_bands, command) fails Unusable.damaged(3)
+  expect open_sample() fails Unusable.damaged(3)
   expect saved_lines() == lines
 
   lines.remove(2)
@@ -94,7 +101,7 @@ test "several damaged lines at the end are refused, and none is cut off" {
   text = lines.join("").trim_suffix(each("", "\n"))
   io.save("j", text)
   expect read("j", two_bands) fails Unusable.damaged(line) and line == first_damaged + 1
-  expect open("j", two_bands, command) fails Unusable.damaged(line) and line == first_damaged + 1
+  expect open_sample() fails Unusable.damaged(line) and line == first_damaged + 1
   expect io.read_text("j") == text
 }
 
@@ -109,10 +116,10 @@ test "one wrong byte, even in place of a newline, can cost only the last run" {
     io.save("j", damaged)
     if at < last_start {
       line_number = whole[..at].count(byte => byte == '\n') + 1
-      expect open("j", two_bands, command) fails Unusable.damaged(line) and line == line_number
+      expect open_sample() fails Unusable.damaged(line) and line == line_number
       expect io.read("j") == damaged
     } else {
-      expect open("j", two_bands, command).study.counted == [1, 2]
+      expect open_sample().study.counted == [1, 2]
       expect io.read("j") == whole[..last_start]
     }
   }
@@ -121,12 +128,12 @@ test "one wrong byte, even in place of a newline, can cost only the last run" {
 test "a torn run whose last words look like another run is still just torn" {
   words = json.encode(good_run(2))
   {
-    var journal = open("j", two_bands, command)
+    var journal = open_sample()
     journal.record(Run { seed: 1, took_ms: 5, outcome: :failed(:exited(1, words)) })
   }
 
   io.save("j", io.read_text("j").trim_suffix("}\n"))
-  expect open("j", two_bands, command).study.is_fresh(1)
+  expect open_sample().study.is_fresh(1)
 }
 
 test "a power cut that garbles the run being saved loses no other" {
@@ -138,7 +145,7 @@ test "a power cut that garbles the run being saved loses no other" {
   }
 
   Disk.restart(each(0..40))
-  journal = open("j", two_bands, command)
+  journal = open_sample()
   counted = journal.study.counted
   expect counted == [1, 2] or counted == [1, 2, 3]
 }
@@ -163,7 +170,7 @@ test "a line whose sync failed doesn't cost the runs that are saved after it" {
 test "a last line that's whole, but isn't a run, is refused" {
   save_runs([1])
   io.append_lines("j", line_for("[1]"))
-  expect open("j", two_bands, command) fails Unusable.damaged(3)
+  expect open_sample() fails Unusable.damaged(3)
 }
 
 test "a run that's in the file twice is refused" {
@@ -174,7 +181,7 @@ test "a run that's in the file twice is refused" {
 
 test "a seed may have more runs until one succeeds, and none after that" {
   {
-    var journal = open("j", two_bands, command)
+    var journal = open_sample()
     for run in [failed(1, :timed_out), good_run(2), failed(1, :killed(9))] { journal.record(run) }
   }
 
@@ -188,7 +195,7 @@ test "a seed may have more runs until one succeeds, and none after that" {
 }
 
 test "a retry that's torn or can't be saved leaves its seed failed, for its old reason" {
-  var journal = open("j", two_bands, command)
+  var journal = open_sample()
   journal.record(failed(1, :timed_out))
   retry = each(good_run(1), failed(1, :killed(9)))
   io.save("torn", io.read_text("j") + line_of(retry).trim_suffix("\n"))
@@ -200,7 +207,7 @@ test "a retry that's torn or can't be saved leaves its seed failed, for its old 
 }
 
 test "a run that can't be saved doesn't count" {
-  var journal = open("j", two_bands, command)
+  var journal = open_sample()
   Fs.free_bytes = 0
   expect journal.record(good_run(1)) fails io.Error { reason: :full, .. }
   expect journal.study.counted.is_empty()
@@ -212,7 +219,7 @@ fn expect_kept_apart(first: [u8], second: [u8]) {
   io.save("joined", joined)
   starts_on = first.count(byte => byte == '\n') + 1
   expect read("joined", two_bands) fails Unusable.another_study(line) and line == starts_on
-  expect open("joined", two_bands, command) fails Unusable.another_study(line) and line == starts_on
+  expect open_sample("joined") fails Unusable.another_study(line) and line == starts_on
   expect io.read("joined") == joined
 }
 
@@ -266,7 +273,7 @@ test "a heading that a run's last words quote isn't a second study" {
   io.append_lines("j", line_of(failed(1, :exited(1, saved_lines()[0]))))
   expect read("j", two_bands).study.failures.has(1)
   io.save("j", io.read_text("j").trim_suffix("}\n"))
-  expect open("j", two_bands, command).study.is_fresh(1)
+  expect open_sample().study.is_fresh(1)
 }
 
 test "a journal's own heading isn't a second study, whatever an editor put around it" {

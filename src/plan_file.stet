@@ -3,15 +3,16 @@ import cli
 import io
 import settings
 import ./command_line { Action }
+import ./inputs
 import ./plan { Plan }
 import ./trouble { Trouble }
 
-// Also returns the path of each of the plan's input files, by its name there.
+// Also returns the paths of the plan's input files.
 //
 // The program may read those files only because the plan is a config (see package.stet), which is
 // text that's read inside `settings.load`. To be sure that no other text can choose a file, that
 // doesn't let its closure capture anything. So the options can't be passed in, and are read again.
-pub fn load() -> (Plan, Map<Text, Path>) fails Trouble {
+pub fn load() -> (Plan, inputs.Paths) fails Trouble {
   settings.load(() => {
     unreadable = Trouble { message: "can't read the command line again" }
     action = cli.given<Action>() catch _ { fail unreadable }

@@ -28,7 +28,7 @@ pub fn run(
   budget: Budget,
   retries: [Int],
 ) -> List<Int> {
-  claim before Backlog.add(_, _) { last Inputs.check returned true }
+  claim before Backlog.add(_, _) { last Inputs.check returned :unchanged }
 
   var progress = Progress { jobs: budget.jobs }
   if journal.study.finished_count() > 0 { progress.show(journal.study) }
@@ -115,13 +115,13 @@ fn Runner.take_in_runs(edit self) {
   while not ended.is_empty() {
     // A run that ends during the reading needs one of its own.
     var later = List<Run>()
-    is_unchanged = @inputs.check(() => {
+    checked = @inputs.check(() => {
       if Clock.monotonic() >= @deadline { return }
       tasks.limit_waits(0s, () => @simulator.wait())
       later.extend(@simulator.finished())
     })
 
-    if not is_unchanged { return }
+    if checked is :canceled { return }
     for run in ended { @backlog.add(run) }
     ended = later
   }
