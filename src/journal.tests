@@ -1,5 +1,7 @@
 import file_details
+import json
 import system { FakeDisk, FakeLog }
+import ./journal_lines { whole_line }
 import ./outcome { Failure }
 import ./samples { failed, measured }
 
@@ -56,7 +58,7 @@ test "only one process adds to a journal" {
 }
 
 test "some other file is left alone" {
-  text = each("", "my thesis\n", line_for("[1]"))
+  text = each("", "my thesis\n", whole_line("[1]"))
   io.save("j", text)
   expect open_sample() fails Unusable.not_a_journal
   expect io.read_text("j") == text
@@ -141,7 +143,7 @@ test "a power cut that garbles the run being saved loses no other" {
   save_runs([1, 2])
   {
     var log = io.open_appender("j")
-    log.add(line_of(good_run(3)))
+    log.add(run_line(good_run(3)))
   }
 
   Disk.restart(each(0..40))
@@ -156,7 +158,7 @@ test "a line whose sync failed doesn't cost the runs that are saved after it" {
   // This is what a run leaves if its sync fails, and so does cutting the line off again.
   {
     file = io.open_to_write("j")
-    file.add(line_of(good_run(2)))
+    file.add(run_line(good_run(2)))
     Fs.failing_syncs = 1
     expect file.sync() fails io.Error { .. }
     Fs.lose_added_bytes()
@@ -169,7 +171,7 @@ test "a line whose sync failed doesn't cost the runs that are saved after it" {
 
 test "a last line that's whole, but isn't a run, is refused" {
   save_runs([1])
-  io.append_lines("j", line_for("[1]"))
+  io.append_lines("j", whole_line("[1]"))
   expect open_sample() fails Unusable.damaged(3)
 }
 
@@ -190,7 +192,7 @@ test "a seed may have more runs until one succeeds, and none after that" {
   study = read("j", two_bands).study
   expect study.counted == [2, 1] and study.failures.is_empty()
 
-  io.append_lines("j", line_of(each(good_run(1), failed(1, :timed_out))))
+  io.append_lines("j", run_line(each(good_run(1), failed(1, :timed_out))))
   expect read("j", two_bands) fails Unusable.unexpected_run(6, 1)
 }
 
@@ -198,7 +200,7 @@ test "a retry that's torn or can't be saved leaves its seed failed, for its old 
   var journal = open_sample()
   journal.record(failed(1, :timed_out))
   retry = each(good_run(1), failed(1, :killed(9)))
-  io.save("torn", io.read_text("j") + line_of(retry).trim_suffix("\n"))
+  io.save("torn", io.read_text("j") + run_line(retry).trim_suffix("\n"))
   Fs.free_bytes = 0
   expect journal.record(retry) fails io.Error { reason: :full, .. }
   for study in [journal.study, read("j", two_bands).study, read("torn", two_bands).study] {
@@ -227,7 +229,7 @@ test "wherever a journal is cut, a study that's joined to it is named, if its he
   save_runs([1, 2])
   whole = io.read("j")
   heading = saved_lines()[0].trim_suffix("\n")
-  rest = each("", "\n", "\n{line_of(good_run(3))}", "\r\n", line_of(good_run(3)), heading)
+  rest = each("", "\n", "\n{run_line(good_run(3))}", "\r\n", run_line(good_run(3)), heading)
   for cut in 1..=whole.size { expect_kept_apart(whole[..cut], heading + rest) }
 }
 
@@ -249,28 +251,28 @@ test "whatever a second study is of, and whatever a crash left before it, it's n
 ) {
   save_runs([1, 2])
   names = words.map(word => "{word.text}")
-  heading = line_for(json.encode(Header {
+  heading = header_line(Header {
     command: names,
     first_seed,
     measurements: names,
     input_files: Map.of(names, name => (name, name)),
-  }))
+  })
 
   expect_kept_apart(
     concat([io.read("j"), torn_line.filter(byte => byte != '\n')]),
-    heading + (line_of(good_run(3)) + line_of(good_run(4))).first_bytes(kept_bytes),
+    heading + (run_line(good_run(3)) + run_line(good_run(4))).first_bytes(kept_bytes),
   )
 }
 
 test "a second study from before there were input files is named too" {
   save_runs([1])
-  heading = line_for(`{"command":["sim"],"first_seed":1,"measurements":["A1 125"]}`)
+  heading = whole_line(`{"command":["sim"],"first_seed":1,"measurements":["A1 125"]}`)
   expect_kept_apart(io.read_text("j") + each("", "7577"), heading)
 }
 
 test "a heading that a run's last words quote isn't a second study" {
   save_runs([])
-  io.append_lines("j", line_of(failed(1, :exited(1, saved_lines()[0]))))
+  io.append_lines("j", run_line(failed(1, :exited(1, saved_lines()[0]))))
   expect read("j", two_bands).study.failures.has(1)
   io.save("j", io.read_text("j").trim_suffix("}\n"))
   expect open_sample().study.is_fresh(1)

@@ -1,0 +1,109 @@
+// Writes and reads the lines of a journal. Each is a checksum, a space and JSON. The first is the
+// study's header, and the rest are runs.
+import crc
+import io
+import json { Json }
+import ./inputs { Digests }
+import ./outcome { Run }
+
+// What has to stay the same for old and new runs to belong together.
+pub data Header {
+  command: List<Text>,
+  first_seed: u32,
+  measurements: List<Text>,
+  // A journal from before there were input files doesn't have this.
+  input_files: Digests = Map(),
+}
+
+pub Header is Json { is_saved = true }
+
+// A run's or a header's JSON has its own start just once, since the quotes in a string are escaped.
+const start_of_run = `{"seed":`
+const start_of_header = `{"command":[`
+
+const checksum_size = 8
+
+pub fn header_line(header: Header) -> Text { line_for(json.encode(header)) }
+
+pub fn run_line(run: Run) -> Text { line_for(json.encode(run)) }
+
+fn line_for(body: Str) -> Text { "{checksum(body)} {body}\n" }
+
+fn checksum(body: [u8]) -> Text { Int(crc.crc32(0, body)).hex(checksum_size) }
+
+pub type BadLine = no_header | damaged | another_study
+
+// Reads the journal's first line.
+pub fn read_header(edit reader: io.Reader) -> Header {
+  some(:whole(body)) = next_line(edit reader) else fail BadLine.no_header
+  json.decode_saved<Header>(body) catch _ { fail BadLine.no_header }
+}
+
+// Returns none at the end of the journal, or at a last line that's torn.
+pub fn read_run(edit reader: io.Reader) -> Run? {
+  match try next_line(edit reader) {
+    :whole(body) => json.decode_saved<Run>(body) catch _ { fail BadLine.damaged }
+    :broken(bytes) => {
+      // Each line is synced before the next is written, so a crash can only have torn the last run.
+      // Anything more is other damage, and cutting it off would lose runs that were saved.
+      is_last = reader.fill(1) == 0
+      if is_last and bytes.utf8_lossy().count(start_of_run) <= 1 { return none }
+      fail BadLine.damaged
+    }
+  }
+}
+
+// A whole line has its line feed, and a checksum that matches.
+type Line = whole(body: List<u8>) | broken(bytes: List<u8>)
+
+// Fails if a second study starts on the line, so that it's never taken for a tear or for damage.
+fn next_line(edit reader: io.Reader) -> Line? {
+  start = reader.position()
+  bytes = try reader.read_until('\n')
+  has_line_feed = reader.position() - start > bytes.size
+  line: Line = if has_line_feed and checked_body(bytes) is some(body) {
+    :whole(body)
+  } else {
+    :broken(bytes)
+  }
+
+  if line.starts_another_study(is_first: start == 0) { fail BadLine.another_study }
+  line
+}
+
+fn checked_body(line: [u8]) -> [u8]? {
+  (sum, some(body)) = line.cut(' ') else return none
+  if sum == checksum(body).bytes { body } else { none }
+}
+
+fn Line.starts_another_study(self, is_first: Bool) -> Bool {
+  match self {
+    // One checksum covers all of it, so there's nothing to search.
+    :whole(body) => not is_first and body.starts_with(start_of_header)
+    :broken(bytes) => holds_header(if is_first { past_start(bytes) } else { bytes[..] })
+  }
+}
+
+// Whether a header and its checksum are anywhere in a line, as when one journal is joined to the
+// torn end of another. Anything may follow it, so it ends wherever the checksum comes out right.
+fn holds_header(line: [u8]) -> Bool {
+  text = line.utf8_lossy()
+  parts = text.split_text(" {start_of_header}")
+  for index in 1..parts.size {
+    expected = parts[index - 1].last_bytes(checksum_size).parse_digits(16) else continue
+    var sum = crc.crc32(0, start_of_header)
+    for byte in parts[index].bytes {
+      sum = crc.crc32(sum, [byte])
+      if byte == '}' and sum == expected { return true }
+    }
+  }
+
+  false
+}
+
+// A header at the very start of the file is the journal's own, even behind an editor's byte-order
+// mark. Leaving out its first byte keeps it from being taken for another study's.
+fn past_start(first_line: [u8]) -> [u8] {
+  line = first_line.strip_prefix("\u{feff}") else first_line
+  line.slice(1, line.size) else []
+}
