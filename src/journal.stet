@@ -6,7 +6,7 @@
 import file_details
 import io
 import ./inputs { Digests }
-import ./journal_lines { BadLine, Header, header_line, run_line }
+import ./journal_lines { BadLine, Heading, heading_line, run_line }
 import ./outcome { Run }
 import ./plan { Plan }
 import ./study { Study }
@@ -33,14 +33,14 @@ pub fn open(path: Path, plan: Plan, command: [Text], digests: Digests) -> Journa
   // A link may lead to a file that isn't there yet.
   target = file_details.resolve_link(path)
   if not io.exists(target) {
-    header = Header {
+    heading = Heading {
       command,
       first_seed: plan.first_seed,
       measurements: names_in(plan),
       input_files: digests,
     }
 
-    io.save_new(target, header_line(header)) catch io.Error { reason: :exists, .. } {}
+    io.save_new(target, heading_line(heading)) catch io.Error { reason: :exists, .. } {}
   }
 
   resume(path, plan, command, digests) catch io.Error { reason: :busy, .. } { fail Unusable.in_use }
@@ -48,9 +48,9 @@ pub fn open(path: Path, plan: Plan, command: [Text], digests: Digests) -> Journa
 
 fn resume(path: Path, plan: Plan, command: [Text], digests: Digests) -> Journal {
   found = io.open_appender(path, wait: 0s)
-  Contents { header, study, end } = replay(found.file, plan)
-  if header.command != command { fail Unusable.other_command(header.command) }
-  inputs.check_same(header.input_files, digests)
+  Contents { heading, study, end } = replay(found.file, plan)
+  if heading.command != command { fail Unusable.other_command(heading.command) }
+  inputs.check_same(heading.input_files, digests)
 
   if end < found.size {
     Log.line("the journal's last run wasn't saved whole, so it will be run again")
@@ -69,7 +69,7 @@ fn resume(path: Path, plan: Plan, command: [Text], digests: Digests) -> Journal 
 }
 
 // `end` is where the last whole line ends.
-pub data Contents { header: Header, study: Study, end: Size }
+pub data Contents { heading: Heading, study: Study, end: Size }
 
 // Reads the study as it stands, even while another process is adding to it.
 pub fn read(path: Path, plan: Plan) -> Contents { replay(io.open(path), plan) }
@@ -100,28 +100,28 @@ fn names_in(plan: Plan) -> List<Text> { plan.targets.map(target => target.name()
 fn replay(file: io.File, plan: Plan) -> Contents {
   var reader = file.reader(), line_number = 1
   {
-    header = journal_lines.read_header(edit reader)
-    check_plan_fits(plan, header)
+    heading = journal_lines.read_heading(edit reader)
+    check_plan_fits(plan, heading)
     var study = Study(plan)
     loop {
       line_number += 1
       end = reader.position()
-      run = journal_lines.read_run(edit reader) else return Contents { header, study, end }
+      run = journal_lines.read_run(edit reader) else return Contents { heading, study, end }
       if not study.accepts(run) { fail Unusable.unexpected_run(line_number, run.seed) }
       study.record(run)
     }
   } catch BadLine(bad) {
     fail match bad {
-      :no_header => Unusable.not_a_journal
+      :no_heading => Unusable.not_a_journal
       :damaged => Unusable.damaged(line_number)
       :another_study => Unusable.another_study(line_number)
     }
   }
 }
 
-fn check_plan_fits(plan: Plan, header: Header) {
-  if header.measurements != names_in(plan) { fail Unusable.other_measurements }
-  if header.first_seed != plan.first_seed { fail Unusable.other_first_seed(header.first_seed) }
-  input_files = header.input_files.keys().sorted()
+fn check_plan_fits(plan: Plan, heading: Heading) {
+  if heading.measurements != names_in(plan) { fail Unusable.other_measurements }
+  if heading.first_seed != plan.first_seed { fail Unusable.other_first_seed(heading.first_seed) }
+  input_files = heading.input_files.keys().sorted()
   if input_files != plan.input_files { fail Unusable.other_input_files(input_files) }
 }

@@ -251,7 +251,7 @@ test "whatever a second study is of, and whatever a crash left before it, it's n
 ) {
   save_runs([1, 2])
   names = words.map(word => "{word.text}")
-  heading = header_line(Header {
+  heading = heading_line(Heading {
     command: names,
     first_seed,
     measurements: names,

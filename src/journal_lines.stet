@@ -1,5 +1,5 @@
 // Writes and reads the lines of a journal. Each is a checksum, a space and JSON. The first is the
-// study's header, and the rest are runs.
+// study's heading, and the rest are runs.
 import crc
 import io
 import json { Json }
@@ -7,7 +7,7 @@ import ./inputs { Digests }
 import ./outcome { Run }
 
 // What has to stay the same for old and new runs to belong together.
-pub data Header {
+pub data Heading {
   command: List<Text>,
   first_seed: u32,
   measurements: List<Text>,
@@ -15,15 +15,16 @@ pub data Header {
   input_files: Digests = Map(),
 }
 
-pub Header is Json { is_saved = true }
+pub Heading is Json { is_saved = true }
 
-// A run's or a header's JSON has its own start just once, since the quotes in a string are escaped.
+// A run's or a heading's JSON has its own start just once, since the quotes in a string are
+// escaped.
 const start_of_run = `{"seed":`
-const start_of_header = `{"command":[`
+const start_of_heading = `{"command":[`
 
 const checksum_size = 8
 
-pub fn header_line(header: Header) -> Text { line_for(json.encode(header)) }
+pub fn heading_line(heading: Heading) -> Text { line_for(json.encode(heading)) }
 
 pub fn run_line(run: Run) -> Text { line_for(json.encode(run)) }
 
@@ -31,12 +32,12 @@ fn line_for(body: Str) -> Text { "{checksum(body)} {body}\n" }
 
 fn checksum(body: [u8]) -> Text { Int(crc.crc32(0, body)).hex(checksum_size) }
 
-pub type BadLine = no_header | damaged | another_study
+pub type BadLine = no_heading | damaged | another_study
 
 // Reads the journal's first line.
-pub fn read_header(edit reader: io.Reader) -> Header {
-  some(:whole(body)) = next_line(edit reader) else fail BadLine.no_header
-  json.decode_saved<Header>(body) catch _ { fail BadLine.no_header }
+pub fn read_heading(edit reader: io.Reader) -> Heading {
+  some(:whole(body)) = next_line(edit reader) else fail BadLine.no_heading
+  json.decode_saved<Heading>(body) catch _ { fail BadLine.no_heading }
 }
 
 // Returns none at the end of the journal, or at a last line that's torn.
@@ -79,19 +80,19 @@ fn checked_body(line: [u8]) -> [u8]? {
 fn Line.starts_another_study(self, is_first: Bool) -> Bool {
   match self {
     // One checksum covers all of it, so there's nothing to search.
-    :whole(body) => not is_first and body.starts_with(start_of_header)
-    :broken(bytes) => holds_header(if is_first { past_start(bytes) } else { bytes[..] })
+    :whole(body) => not is_first and body.starts_with(start_of_heading)
+    :broken(bytes) => holds_heading(if is_first { past_start(bytes) } else { bytes[..] })
   }
 }
 
-// Whether a header and its checksum are anywhere in a line, as when one journal is joined to the
+// Whether a heading and its checksum are anywhere in a line, as when one journal is joined to the
 // torn end of another. Anything may follow it, so it ends wherever the checksum comes out right.
-fn holds_header(line: [u8]) -> Bool {
+fn holds_heading(line: [u8]) -> Bool {
   text = line.utf8_lossy()
-  parts = text.split_text(" {start_of_header}")
+  parts = text.split_text(" {start_of_heading}")
   for index in 1..parts.size {
     expected = parts[index - 1].last_bytes(checksum_size).parse_digits(16) else continue
-    var sum = crc.crc32(0, start_of_header)
+    var sum = crc.crc32(0, start_of_heading)
     for byte in parts[index].bytes {
       sum = crc.crc32(sum, [byte])
       if byte == '}' and sum == expected { return true }
@@ -101,7 +102,7 @@ fn holds_header(line: [u8]) -> Bool {
   false
 }
 
-// A header at the very start of the file is the journal's own, even behind an editor's byte-order
+// A heading at the very start of the file is the journal's own, even behind an editor's byte-order
 // mark. Leaving out its first byte keeps it from being taken for another study's.
 fn past_start(first_line: [u8]) -> [u8] {
   line = first_line.strip_prefix("\u{feff}") else first_line

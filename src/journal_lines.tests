@@ -2,8 +2,8 @@
 pub fn whole_line(body: Str) -> Text { line_for(body) }
 
 test "lines are written as they are in journals that already exist" {
-  header = Header { command: ["cat", "o\{seed}"], first_seed: 1, measurements: ["A 125"] }
-  expect header_line(header)
+  heading = Heading { command: ["cat", "o\{seed}"], first_seed: 1, measurements: ["A 125"] }
+  expect heading_line(heading)
     == `bc6e749a {"command":["cat","o{seed}"],"first_seed":1,"measurements":["A 125"],"input_files":{}}`
       + "\n"
   expect run_line(Run { seed: 2, took_ms: 60_000, outcome: :measured([1.2]) })

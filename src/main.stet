@@ -113,7 +113,7 @@ fn report_study(options: ReportOptions) -> u8 fails Trouble {
   (plan, input_paths) = plan_file.load()
   {
     saved = journal.read(options.journal.path(), plan)
-    warnings = inputs.differences(input_paths, saved.header.input_files).map(report.input_warning)
+    warnings = inputs.differences(input_paths, saved.heading.input_files).map(report.input_warning)
     print_report(saved.study, options.format(), warnings)
   } catch e {
     fail match e {
