@@ -137,37 +137,39 @@ Each cell has the ordinary table's text, and `margin` is its `+/-`. But `runs_ne
 - The file doesn't show that runs failed, that too few have counted, or that an input file has changed. *Possible bias* is only in the ordinary table.
 - Names aren't altered for the spreadsheet, which may take one such as `=A1` for a formula, or `1-2` for a date.
 
-## What's proved, and what's tested
+## What's proved
 
-The proofs below rely on two things that are only tested: reading the input (the plan, the options, the simulator's output and the journal), and working out how wide an interval is.
+The program is written in Stet, whose compiler proves claims about the code for every input. These rules are proved, given that the parts in the next section do their jobs.
 
-Proved, and where each proof stops:
-- **No seed is counted twice,** even after retries or resuming. A seed that has counted stays counted.
-- **Each mean and interval comes from just the values that the counted runs gave for that measurement,** each taken once.
-- **A run succeeds only if it exited with 0 and its output was complete.** It also needs every measurement. That check is proved, but spotting that one is missing from the output is only tested.
-- **A run that's recorded as failed adds nothing to any mean.** Its seed stays listed as failed, with its latest reason, until it succeeds, and only then is it listed as recovered. Printing the two lists is only tested.
-- **`--retry` chooses just the failed seeds that you asked for,** each once and lowest first. It refuses a list exactly when one of its seeds has no saved run.
-- **A successful run counts as soon as every earlier seed has succeeded or failed, and no sooner.** A run that times out has failed, so a time limit can still leave the slow runs out of the answer.
-- **The verdict is "Precise" exactly when the minimum number of runs has counted and every interval is within its tolerance.** Otherwise it's "Not precise". It's the report's last line.
-- **The exit code is 0 exactly when the verdict is "Precise",** unless a signal ends the program or the report can't be written. Only a report or `--help` exits with 0 or goes to standard output.
-- **The table has one row for each measurement, which says "ok" exactly when its interval is within its tolerance.** Once there's an interval, the row's mean and margin are that measurement's own. Rounding, the other columns, the order of the rows and the layout are only tested.
-- **With `--csv`, the same holds, and each row has seven cells.** That all seven match the ordinary table's, and that they read back from the file, are only tested. So is that `--csv` changes no run and nothing that's saved.
-- **You're warned of bias whenever a seed is listed as failed.** With `--csv`, the warning and the verdict go to standard error. That the warning stops once no seed is left failed is only tested.
-- **A run is written to the journal and synced to the disk before it counts.** One that can't be saved changes nothing in the study. What survives a crash is only tested.
+**Which runs count**
+- No seed is counted twice, even after retries or resuming, and a seed that has counted stays counted.
+- A run succeeds only if it exited with 0, its output was complete, and a value was read for every measurement.
+- A successful run counts as soon as every earlier seed has succeeded or failed, and no sooner.
+- A failed run adds nothing to any mean. Its seed stays failed, with its latest reason, until it succeeds, and only then is it recovered.
+- Each mean and interval comes from just the values that the counted runs gave for that measurement, each taken once.
 
-Partly proved: **no run is saved if an input file differed when it ended.** What's proved is that the latest check of the files has passed whenever a finished run is kept for saving. That this check comes after the run's end, covers every file in the plan, and compares each with what the study began with is only tested.
+**What's saved, and what's tried again**
+- A run is written to the journal and synced to the disk before it counts. One that can't be saved changes nothing in the study.
+- A finished run is kept for saving only if the latest check of the input files found them unchanged.
+- `--retry` chooses just the failed seeds that you asked for, each once and lowest first. It refuses a list exactly when one of its seeds has no saved run.
 
-Partly proved: **`report` warns whenever an input file differs or can't be read.** What's proved is that its comparison passes a file only if it was read and has the expected checksum, and that no table is printed without a warning prepared for each of the others. That it's given the plan's files and the study's own checksums, and the wording and printing of the warnings, are only tested.
+**What you're told**
+- The verdict is "Precise" exactly when the minimum number of runs has counted and every interval is within its tolerance. Otherwise it's "Not precise".
+- A command that prints its report, and isn't ended by a signal, exits with 0 exactly when the verdict is "Precise". Only a report or `--help` exits with 0 or goes to standard output.
+- In either form, the table has one row for each measurement, which says "ok" exactly when its interval is within its tolerance. Once there's an interval, the row's mean and margin are that measurement's own. With `--csv`, each row has seven cells.
+- The report warns of bias whenever a seed is left failed.
+- Before it prints a table, `report` has a warning ready for each input file that it was given to compare and that differs or can't be read.
 
-Checked on every call: a run that's about to be saved has a seed that's unused or listed as failed, and either a failure or the right number of values. So does each run that's read back, whose checksum also has to match.
+One more rule is checked on every call: a run that's saved or read back has an unused or failed seed, and either a failure or the right number of values.
 
-Only tested:
-- The loop around the proved parts: that each run that ends is recorded, that a study goes on until it's precise or its budget ends, and that a shutdown neither counts nor fails a run that it cut short.
-- Retries: that just the chosen seeds are tried again, that all are tried before a command ends or else are named, that no seed is run again after its success, and that the report is as if each latest try were the only one. That includes several jobs, signals, kills, power cuts and full disks.
-- The statistics, against published t tables and the textbook's formulas, and a study of 16,000 measurements against Python's results. The forecast, the progress lines, the possible bias and the warning about values that never varied are tested too.
-- Resuming after simulated kills, power cuts and full disks, several copies starting at once, and a report while a run is being saved.
-- Damaged journals: a last line that's cut anywhere, a wrong byte anywhere in the runs, several damaged lines at the end, and a second study that's joined on at any byte.
-- Plans with any mix of line ends, and options that are given twice.
-- Input files that are edited, emptied, removed or put back, between sittings and at any moment around the ends of several runs. That `report` warns of just those, and of a folder, a pipe, a device or a broken link.
-- Time limits and the time budget, including while other runs are failing.
-- With real processes: time limits while the program is kept busy or reads a large input file, signals, suspension, crashes, and that nothing is left running.
+## What's only tested
+
+- **Reading** the options, the plan, the simulator's output and the journal is tested, including missing measurements, and journals that are torn, damaged or joined.
+- **The statistics** are tested against published t tables, the textbook's formulas, and Python's results for a study of 16,000 measurements. They decide how wide each interval is. The forecast and the possible bias have tests too.
+- **The loop that runs a study** is tested to record each run that ends, to keep the time limits, and to go on until the study is precise or its budget ends.
+- **Retries** are tested to run just the chosen seeds, to name any that were left untried, and never to run a seed again after its success.
+- **The input files** are tested to be checked after each run's end and by `report`, each of them against what the study began with.
+- **Interruptions** are tested with simulated kills, shutdowns, power cuts and full disks, and with several copies that start at once. Tests with real processes cover signals, suspension and crashes, and that nothing is left running.
+- **The rest of what's printed** is tested: the rounding, the other columns, the order of the rows, the lists of seeds, the progress lines and the warnings. So is that the comma-separated values match the ordinary table, and that `--csv` changes no run.
+
+To check it all, run `stet prove --thorough` and then `stet test --thorough --scripts`. Each module's tests are beside it in src/, and those of the whole command are in src/scenarios/, with a file for each subject. The scripts in test/ try the built program, and one of them runs the examples on this page.
