@@ -53,7 +53,8 @@ pub fn Inputs.check<E>(self, meanwhile: fn() fails E) -> Checked {
   :unchanged
 }
 
-// Fails at the first file that had another digest `then` than it has `now`. It reads nothing.
+// Fails at the first file that had another digest `then` than it has `now`. Both have to name the
+// same files, and none is read.
 pub fn check_same(then: Digests, now: Digests) {
   compare(then.keys(), then, name => now[name], bad => fail bad)
 }

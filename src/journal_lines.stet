@@ -36,53 +36,52 @@ pub type BadLine = no_heading | damaged | another_study
 
 // Reads the journal's first line.
 pub fn read_heading(edit reader: io.Reader) -> Heading {
-  some(:whole(body)) = next_line(edit reader) else fail BadLine.no_heading
-  json.decode_saved<Heading>(body) catch _ { fail BadLine.no_heading }
+  line = next_line(edit reader) else fail BadLine.no_heading
+  if not line.is_whole { fail BadLine.no_heading }
+  json.decode_saved<Heading>(line.body()) catch _ { fail BadLine.no_heading }
 }
 
 // Returns none at the end of the journal, or at a last line that's torn.
 pub fn read_run(edit reader: io.Reader) -> Run? {
-  match try next_line(edit reader) {
-    :whole(body) => json.decode_saved<Run>(body) catch _ { fail BadLine.damaged }
-    :broken(bytes) => {
-      // Each line is synced before the next is written, so a crash can only have torn the last run.
-      // Anything more is other damage, and cutting it off would lose runs that were saved.
-      is_last = reader.fill(1) == 0
-      if is_last and bytes.utf8_lossy().count(start_of_run) <= 1 { return none }
-      fail BadLine.damaged
-    }
+  line = try next_line(edit reader)
+  if line.is_whole {
+    return json.decode_saved<Run>(line.body()) catch _ { fail BadLine.damaged }
   }
+
+  // Each line is synced before the next is written, so a crash can only have torn the last run.
+  // Anything more is other damage, and cutting it off would lose runs that were saved.
+  is_last = reader.fill(1) == 0
+  if is_last and line.bytes.utf8_lossy().count(start_of_run) <= 1 { return none }
+  fail BadLine.damaged
 }
 
-// A whole line has its line feed, and a checksum that matches.
-type Line = whole(body: List<u8>) | broken(bytes: List<u8>)
+// A whole line ended with a line feed, and has a checksum that matches.
+data Line { bytes: List<u8>, is_whole: Bool }
 
 // Fails if a second study starts on the line, so that it's never taken for a tear or for damage.
 fn next_line(edit reader: io.Reader) -> Line? {
   start = reader.position()
   bytes = try reader.read_until('\n')
   has_line_feed = reader.position() - start > bytes.size
-  line: Line = if has_line_feed and checked_body(bytes) is some(body) {
-    :whole(body)
-  } else {
-    :broken(bytes)
-  }
-
+  is_whole = has_line_feed and bytes.cut(' ') is (sum, some(body)) and sum == checksum(body).bytes
+  line = Line { bytes, is_whole }
   if line.starts_another_study(is_first: start == 0) { fail BadLine.another_study }
   line
 }
 
-fn checked_body(line: [u8]) -> [u8]? {
-  (sum, some(body)) = line.cut(' ') else return none
-  if sum == checksum(body).bytes { body } else { none }
+fn Line.body(self) -> [u8] {
+  require @is_whole
+
+  @bytes[checksum_size + 1..]
 }
 
 fn Line.starts_another_study(self, is_first: Bool) -> Bool {
-  match self {
-    // One checksum covers all of it, so there's nothing to search.
-    :whole(body) => not is_first and body.starts_with(start_of_heading)
-    :broken(bytes) => holds_heading(if is_first { past_start(bytes) } else { bytes[..] })
+  // One checksum covers all of a whole line, so it needn't be searched.
+  if @is_whole {
+    return not is_first and @body().starts_with(start_of_heading)
   }
+
+  holds_heading(if is_first { past_start(@bytes) } else { @bytes[..] })
 }
 
 // Whether a heading and its checksum are anywhere in a line, as when one journal is joined to the
